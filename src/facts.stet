@@ -1,0 +1,65 @@
+// Arithmetic facts, and the families that they come in.
+import unicode
+
+// The largest number of nine digits. The product of two still fits in an Int.
+pub const max_operand = 999_999_999
+
+pub type Operand = Int where 0 <= it <= max_operand
+
+pub table Operation | sign: Str {
+  plus              | "+"
+  times             | "×"
+}
+
+pub data Fact { left: Operand, operation: Operation, right: Operand }
+
+pub Fact is Shown {
+  fn text(self) -> Text { "{@left} {@operation.sign} {@right}" }
+}
+
+// A fact is saved as it's shown, so a parent can read the file of progress.
+pub Fact is FromText {
+  misfit = "must be a fact such as 7 × 8"
+  fn read(text: Str) -> Fact? { parse(text) }
+}
+
+pub fn Fact.answer(self) -> Int {
+  claim if @operation is :plus { result == @left + @right }
+  claim if @operation is :times { result == @left * @right }
+
+  match @operation {
+    :plus => @left + @right
+    :times => @left * @right
+  }
+}
+
+// A family is the same two numbers and the same sign, so a fact is related to itself too.
+pub fn Fact.is_related(self, other: Fact) -> Bool {
+  claim result
+    == (other == self or other == Fact { left: @right, operation: @operation, right: @left })
+
+  @operation == other.operation
+    and min(@left, @right) == min(other.left, other.right)
+    and max(@left, @right) == max(other.left, other.right)
+}
+
+// Few keyboards have a key for ×.
+const spellings: List<(Text, Operation)> = [
+  ("+", :plus),
+  ("×", :times),
+  ("x", :times),
+  ("X", :times),
+  ("*", :times),
+]
+
+// Reads a fact such as "7 x 8" or "3+4".
+pub fn parse(text: Str) -> Fact? {
+  for (sign, operation) in spellings {
+    (left, some(right)) = text.cut_text(sign) else continue
+    return Fact { left: try parse_operand(left), operation, right: try parse_operand(right) }
+  }
+
+  none
+}
+
+fn parse_operand(text: Str) -> Operand? { Operand.of(try unicode.trim(text).parse_digits(10)) }
