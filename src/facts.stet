@@ -1,10 +1,8 @@
 // Arithmetic facts, and the families that they come in.
 import unicode
 
-// The largest number of nine digits. The product of two still fits in an Int.
-pub const max_operand = 999_999_999
-
-pub type Operand = Int where 0 <= it <= max_operand
+// The product of two numbers of nine digits still fits in an Int.
+pub type Operand = Int where 0 <= it <= 999_999_999
 
 pub table Operation | sign: Str {
   plus              | "+"

@@ -1,0 +1,87 @@
+// The text that the parent edits, which holds the time limit and the facts.
+import unicode
+import ./facts { Fact }
+
+pub data FactList { time_limit: Duration, facts: Set<Fact> }
+
+// All that's wrong with a list, so that the parent can mend it in one go.
+pub data Mistakes { messages: List<Text> }
+
+pub const starter = """
+  # How long an answer may take and still move its fact up a box.
+  time limit: 6 seconds
+
+  # The facts to practice, on their own lines or between commas. Use + to add, and x to multiply.
+  # Use whole numbers of up to nine digits, and leave out the answers.
+  # A fact and its turnaround, such as 7 x 8 and 8 x 7, are a family, and are asked apart.
+  3 + 4, 4 + 3
+  5 + 8, 8 + 5
+  6 + 7, 7 + 6
+  9 + 9
+
+  2 x 6, 6 x 2
+  3 x 4, 4 x 3
+  7 x 8, 8 x 7
+  5 x 5
+
+  """
+
+pub fn parse(text: Str) -> FactList {
+  var listed = Set<Fact>(), time_limit: Duration? = none, has_limit_line = false
+  var messages = List<Text>()
+
+  // Some editors begin a file with a byte-order mark.
+  for index, line in text.trim_prefix("\u{feff}").lines() {
+    place = "line {index + 1}"
+    content = line.cut('#').0
+    if time_limit_value(content) is some(value) {
+      time_limit = parse_seconds(value)
+      if has_limit_line {
+        messages.push("{place}: the time limit is given twice")
+      } else if time_limit is none {
+        messages.push("{place}: the time limit has to be a number of seconds above 0, such as 2.5")
+      }
+
+      has_limit_line = true
+      continue
+    }
+
+    for piece in content.split(',') {
+      entry = unicode.trim(piece)
+      if facts.parse(entry) is some(fact) {
+        listed.add(fact)
+      } else if not entry.is_empty() {
+        messages.push("{place}: \"{entry}\" isn't a fact such as 7 x 8 or 3 + 4")
+      }
+    }
+  }
+
+  if not has_limit_line {
+    messages.push("a line such as \"time limit: 6 seconds\" is missing")
+  }
+
+  if messages.is_empty() and listed.size < 2 {
+    messages.push("two facts or more are needed, so that a missed one isn't asked twice in a row")
+  }
+
+  if not messages.is_empty() { fail Mistakes { messages } }
+  FactList { time_limit: time_limit else panic("a bad limit is a mistake"), facts: listed }
+}
+
+// Returns what follows "time limit:", or none for any other line.
+fn time_limit_value(line: Str) -> Str? {
+  (name, value) = line.cut(':')
+  if unicode.trim(name).equals_no_case_ascii("time limit") { value } else { none }
+}
+
+// A Duration counts microseconds.
+type Seconds = Decimal(6)
+
+// Reads "6", "2.5s" or "6 seconds".
+fn parse_seconds(text: Str) -> Duration? {
+  lower = unicode.trim(text).lower_ascii()
+  number =
+    lower.strip_suffix("seconds") else lower.strip_suffix("second") else lower.trim_suffix("s")
+  seconds = try Seconds.read(unicode.trim(number))
+  if seconds > 0 { Duration.checked_from_micros(seconds.units) } else { none }
+}
