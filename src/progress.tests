@@ -1,0 +1,39 @@
+import ./helpers { fact }
+
+test "a fact that's always right and fast comes up ever more rarely" {
+  var progress = Progress.new(), asked_in = List<Int>()
+  for session in 1..=40 {
+    is_due = progress.is_due(fact("7x8"))
+    progress.count_session()
+    if is_due {
+      progress.record(fact("7x8"), :fast)
+      asked_in.push(session)
+    }
+  }
+
+  expect asked_in == [1, 2, 5, 11, 23, 35]
+}
+
+test "a due fact that isn't answered stays due" {
+  var progress = Progress.new()
+  for _ in 0..2 { progress.record(fact("7x8"), :fast) }
+  for _ in 0..5 { progress.count_session() }
+  expect progress.is_due(fact("7x8"))
+}
+
+test "progress is saved as readable JSON" {
+  var progress = Progress.new()
+  progress.record(fact("7x8"), :fast)
+  saved = `{"cards":{"7 × 8":{"box":2,"sat_out":0}},"previous":{"fact":"7 × 8","was_wrong":false}}`
+  expect json.encode(progress) == saved
+  expect json.decode_saved<Progress>(saved) == progress
+}
+
+test "any progress reads back" (progress: Progress) {
+  expect json.decode_saved<Progress>(json.encode(progress)) == progress
+}
+
+test "a saved box outside 1 to 5 is refused" {
+  saved = `{"cards":{"7 × 8":{"box":N}}}`.replace("N", each("0", "6"))
+  expect json.decode_saved<Progress>(saved) fails json.Error { .. }
+}
