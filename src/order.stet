@@ -21,6 +21,11 @@ pub fn pick(due: [Fact], previous: Previous?) -> Fact? {
     every fact in due { follows_family(fact, previous) }
   }
 
+  // Nor does a fact, even one that was right, while its relative is due.
+  claim if previous is some(last) and result == last.fact {
+    every fact in due { fact == last.fact }
+  }
+
   // The questions only stop when no due fact may be asked.
   claim if result is none {
     every fact in due { was_just_missed(fact, previous) }
@@ -34,7 +39,10 @@ pub fn pick(due: [Fact], previous: Previous?) -> Fact? {
   }
 
   if unrelated.first() is some(next) { return next }
-  due.first_where(fact => previous != Previous { fact, was_wrong: true })
+
+  last = try previous
+  if due.first_where(fact => fact != last.fact) is some(relative) { return relative }
+  if last.was_wrong { none } else { due.first() }
 }
 
 fn has_relative(due: [Fact], fact: Fact) -> Bool {

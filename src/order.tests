@@ -16,6 +16,11 @@ test "a relative waits while anything else is due" {
   expect pick(facts_of("8x7"), got_right("7x8")) == fact("8x7")
 }
 
+test "a fact that was right is only repeated if it's all that's due" {
+  expect pick(facts_of("7x8 8x7"), got_right("7x8")) == fact("8x7")
+  expect pick(facts_of("7x8"), got_right("7x8")) == fact("7x8")
+}
+
 test "a family isn't left for the end" {
   expect pick(facts_of("3+4 7x8 8x7"), got_right("5x5")) == fact("7x8")
 }
