@@ -7,6 +7,10 @@ pub data FactList { time_limit: Duration, facts: Set<Fact> }
 // All that's wrong with a list, so that the parent can mend it in one go.
 pub data Mistakes { messages: List<Text> }
 
+pub Mistakes is Shown {
+  fn text(self) -> Text { @messages.map(message => "  {message}").join("\n") }
+}
+
 pub const starter = """
   # How long an answer may take and still move its fact up a box.
   time limit: 6 seconds

@@ -1,0 +1,96 @@
+// A session at the terminal: asks the questions, and says how each answer went.
+import io
+import random
+import system
+import unicode
+import ./boxes { Answer, BoxNumber, Verdict }
+import ./facts { Fact }
+import ./home { Home }
+import ./session { Session }
+
+pub fn run(home: Home) {
+  _lock = home.lock_progress()
+  list = home.load_list()
+  var listed = list.facts.keys(), rng = random.new(Random.bytes(8).load_le64(0))
+  rng.shuffle(edit listed)
+
+  var session = Session.new(home.load_progress(), listed, list.time_limit)
+  if session.due.is_empty() {
+    // This counts as a session, or the resting facts would never come back.
+    home.save_progress(session.progress)
+    Console.print("Nothing is due this session. Well done!")
+    return
+  }
+
+  count = session.due.size.with_noun("fact")
+  Console.print("{count} to practice. Try to answer each within {list.time_limit}. Type q to stop.")
+
+  var verdicts = List<Verdict>()
+  while session.question() is some(fact) {
+    answer = ask(fact) else break
+    box_before = session.progress.card(fact).box
+    verdict = session.answer(fact, answer)
+
+    // This comes first, so that the child is never told of a move that's then lost.
+    home.save_progress(session.progress)
+    Console.print(feedback(fact, verdict, box_before, session.progress.card(fact).box))
+    verdicts.push(verdict)
+  }
+
+  Console.print(summary(verdicts, session.due.size))
+}
+
+// Asks until a number is typed, or returns none if the child stops. A slip such as a stray Enter
+// isn't a wrong answer, but the clock keeps running, so it buys no time.
+fn ask(fact: Fact) -> Answer? {
+  asked_at = Clock.monotonic()
+  loop {
+    line = try read_line("{fact} =")
+    took = Clock.monotonic() - asked_at
+    typed = unicode.trim(line)
+    if is_whole_number(typed) { return Answer { number: typed.to_int(), took } }
+    if typed.lower_ascii() is "q" | "quit" { return none }
+    Console.print("Type a number, or q to stop.")
+  }
+}
+
+fn is_whole_number(text: Str) -> Bool {
+  digits = text.trim_prefix("-")
+  not digits.is_empty() and digits.bytes.all(byte => byte.is_digit())
+}
+
+// Returns none at the end of the input.
+fn read_line(question: Str) -> Text? {
+  Console.print("{question} ?")
+  line = try io.read_stdin_line(system.no_limit)
+  line.utf8_lossy()
+}
+
+fn feedback(fact: Fact, verdict: Verdict, before: BoxNumber, after: BoxNumber) -> Text {
+  place = if after > before {
+    "Up to box {after}."
+  } else if after < before {
+    "Back to box {after}."
+  } else {
+    "It stays in box {after}."
+  }
+
+  match verdict {
+    :fast => "Right! {place}"
+    :slow => "Right, but a little slow. {place}"
+    :wrong => "Not quite: {fact} = {fact.answer()}. {place}"
+  }
+}
+
+fn summary(verdicts: [Verdict], still_due: Size) -> Text {
+  fast = verdicts.count(verdict => verdict is :fast)
+  slow = verdicts.count(verdict => verdict is :slow)
+  wrong = verdicts.count(verdict => verdict is :wrong)
+  ending = if still_due == 0 {
+    "All done!"
+  } else {
+    "{still_due.with_noun("fact")} left for next time."
+  }
+
+  "{fast} right and fast, {slow} right but slow, {wrong} missed. {ending}"
+}
