@@ -3,7 +3,9 @@
 // Reads the command line, runs the command, and reports what stopped it.
 import cli
 import io
+import screen_io
 import settings
+import system
 import ./home { Problem }
 import ./practice
 
@@ -23,6 +25,8 @@ fn main() -> u8 {
       Problem(problem) => problem.message
       io.Error(reason) => reason.unquoted()
       settings.Invalid(setting) => "{setting}"
+      system.FsError(reason) => "the terminal failed: {reason}"
+      screen_io.Interrupted(_) => "interrupted"
     }
 
     io.print_error("drill: {message}")

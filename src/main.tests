@@ -109,3 +109,33 @@ test "a bad list or damaged progress stops the session, and is left alone" with 
     expect read_file(progress_file) == "\{"
   })
 }
+
+fn wait_for_screen(child: HostProcess, text: Str) {
+  expect becomes_true(1s, () => child.terminal_output().contains(text))
+}
+
+test "at a terminal an answer can be corrected, and Ctrl-C or Ctrl-D stops" with scenarios {
+  with_list(one_family, () => {
+    child = start_command("", has_terminal: true)
+    wait_for_screen(child, "×")
+    child.type_text("57\u{7f}6\r")
+    wait_for_screen(child, "Right! Up to box 2.")
+    wait(1s)
+    child.type_text(each("\u{3}", "\u{4}"))
+    expect child.wait_for_exit(1s) == 0
+    wait_for_screen(child, "1 right and fast, 0 right but slow, 0 missed. 1 fact left")
+  })
+}
+
+test "at a terminal the clock runs until Enter" with scenarios {
+  with_list(one_family, () => {
+    child = start_command("", has_terminal: true)
+    wait_for_screen(child, "×")
+    child.type_text("56")
+    wait(6s)
+    child.type_text("\r")
+    wait_for_screen(child, "Right, but a little slow. It stays in box 1.")
+    child.type_text("q\r")
+    expect child.wait_for_exit(1s) == 0
+  })
+}

@@ -1,8 +1,11 @@
 // A session at the terminal: asks the questions, and says how each answer went.
 import io
 import random
+import screen_io
 import system
+import terminal
 import unicode
+import extra/prompt
 import ./boxes { Answer, BoxNumber, Verdict }
 import ./facts { Fact }
 import ./home { Home }
@@ -59,8 +62,23 @@ fn is_whole_number(text: Str) -> Bool {
   not digits.is_empty() and digits.bytes.all(byte => byte.is_digit())
 }
 
-// Returns none at the end of the input.
+// Returns none after Ctrl-C or Ctrl-D, or at the end of the input.
 fn read_line(question: Str) -> Text? {
+  // Each question gets a new editor, so that the up arrow can't recall an earlier answer.
+  var editor = prompt.Input.new("{question} ", [])
+  entered = terminal.prompt(screen => with screen_io.ScreenIo = screen {
+    editor.read()
+  }) catch terminal.NoTerminal { .. } {
+    return read_plain_line(question)
+  }
+
+  match entered {
+    :text(line) => line
+    :interrupted | :eof => none
+  }
+}
+
+fn read_plain_line(question: Str) -> Text? {
   Console.print("{question} ?")
   line = try io.read_stdin_line(system.no_limit)
   line.utf8_lossy()
