@@ -139,3 +139,24 @@ test "at a terminal the clock runs until Enter" with scenarios {
     expect child.wait_for_exit(1s) == 0
   })
 }
+
+fn status_lines() -> List<Text> { run_command("status").stdout.lines().map(line => "{line}") }
+
+test "status shows the boxes, which outlast changes to the list" with scenarios {
+  with_list(one_family, () => {
+    for _ in 0..2 { _ = transcript("56\n56\n") }
+    write_file(list_file, "time limit: 2.5\n1 + 2, 8*7")
+    expect status_lines() == [
+      "Box 1 (every session): 1 + 2",
+      "Box 2 (every session): empty",
+      "Box 3 (every 3 sessions): 8 × 7",
+      "Box 4 (every 6 sessions): empty",
+      "Box 5 (every 12 sessions): empty",
+      "Due next session: 1 of 2. Time limit: 2.5s.",
+    ]
+
+    _ = transcript("3\n")
+    write_file(list_file, one_family)
+    expect status_lines()[2] == "Box 3 (every 3 sessions): 7 × 8, 8 × 7"
+  })
+}
