@@ -1,6 +1,7 @@
 // These tests run the real main on a simulated machine.
 import server/scenarios {
-  CommandResult, HostProcess, becomes_true, read_file, run_command, start_command, wait, write_file,
+  CommandResult, HostProcess, becomes_true, check_all_or_nothing, power_loss, read_file,
+  run_command, set_disk_fault, start_command, wait, write_file,
 }
 
 const list_file = "/home/kid/.local/share/drill/facts.txt"
@@ -158,5 +159,46 @@ test "status shows the boxes, which outlast changes to the list" with scenarios 
     _ = transcript("3\n")
     write_file(list_file, one_family)
     expect status_lines()[2] == "Box 3 (every 3 sessions): 7 × 8, 8 × 7"
+  })
+}
+
+test "an answer that the child was told about survives a power cut" with scenarios {
+  with_list(one_family, () => {
+    child = start_command("")
+    child.type_text("56\n")
+    expect becomes_true(1s, () => child.stdout().contains("Up to box 2"))
+    power_loss()
+    expect status_lines()[1].count("×") == 1
+  })
+}
+
+test "whatever fails during a save, the boxes are the old ones or the new" with scenarios {
+  with_list(one_family, () => {
+    // This leaves one fact due, so the session that's interrupted saves just once.
+    write_file(progress_file, `{"cards":{"8 × 7":{"box":5}}}`)
+    check_all_or_nothing("practice", input: "56\n", reads: ["status"])
+  })
+}
+
+test "an answer that can't be saved stops the session, with no talk of boxes" with scenarios {
+  with_list(one_family, () => {
+    set_disk_fault(:full)
+    run = run_command("", input: "56\n56\n")
+    expect run.exit_code == 1 and run.stderr.contains(progress_file)
+    expect run.stdout.count(" = ?") == 1 and not run.stdout.contains("box")
+  })
+}
+
+test "a second session is refused while one is running, but status isn't" with scenarios {
+  with_list(one_family, () => {
+    first = start_command("")
+    wait_for_questions(first, 1)
+    refusal = "drill: another session is already running in /home/kid/.local/share/drill\n"
+    expect run_command("", input: "56\n") == CommandResult { exit_code: 1, stderr: refusal }
+    expect status_lines()[0] == "Box 1 (every session): 7 × 8, 8 × 7"
+
+    first.type_text("56\n56\n")
+    expect first.wait_for_exit(1s) == 0
+    expect status_lines()[1] == "Box 2 (every session): 7 × 8, 8 × 7"
   })
 }
