@@ -1,4 +1,5 @@
 // The folder that holds one child's fact list and progress.
+import file_changes { Snapshot }
 import io
 import json
 import settings
@@ -8,7 +9,7 @@ import ./progress { Progress }
 // Something that stops a command, in words for the parent. It may have several lines.
 pub data Problem { message: Text }
 
-pub type Home { folder: Path }
+pub type Home { pub readonly folder: Path }
 
 // Opens the chosen folder or else the usual one, and makes it if it's missing.
 pub fn open(chosen: Path?) -> Home {
@@ -17,11 +18,11 @@ pub fn open(chosen: Path?) -> Home {
     else settings.path("LOCALAPPDATA/drill")
     else settings.path("HOME/.local/share/drill")
     else fail Problem { message: "HOME isn't set, so name a folder with --dir" }
-  io.make_private_folders(folder)
+  io.make_folders(folder)
   Home { folder }
 }
 
-pub fn Home.list_path(self) -> Path { "{@folder}/facts.txt" }
+fn Home.list_path(self) -> Path { "{@folder}/facts.txt" }
 
 fn Home.progress_path(self) -> Path { "{@folder}/progress.json" }
 
@@ -30,6 +31,31 @@ pub fn Home.load_list(self) -> FactList {
   text = io.read_text(@list_path()) catch io.Error { reason: :missing, .. } { fact_list.starter }
   fact_list.parse(text) catch mistakes {
     fail Problem { message: "{@list_path()} needs mending:\n{mistakes}" }
+  }
+}
+
+pub fn Home.snapshot_list(self) -> Snapshot { file_changes.snapshot(@list_path()) }
+
+// Replaces the list, unless the text has mistakes or someone has changed the list since it was
+// read.
+pub fn Home.save_list(self, original: Snapshot, text: Str) -> FactList {
+  claim before Snapshot.replace_if_unchanged(_, _, data, _) {
+    fact_list.parse(text) returned _ and data == text.bytes
+  }
+
+  list = fact_list.parse(text)
+  original.replace_if_unchanged(@list_path(), text)
+  list
+}
+
+// Saves the text under a name that no earlier draft has, and returns that.
+pub fn Home.save_draft(self, text: Str) -> Path {
+  var number = 0
+  loop {
+    number += 1
+    path: Path = "{@folder}/draft-{number}.txt"
+    io.save_new(path, text) catch io.Error { reason: :exists, .. } { continue }
+    return path
   }
 }
 

@@ -1,4 +1,4 @@
-// drill [--dir FOLDER] [practice | status]
+// drill [--dir FOLDER] [practice | edit | status]
 //
 // Reads the command line, runs the command, and reports what stopped it.
 import cli
@@ -6,6 +6,7 @@ import io
 import screen_io
 import settings
 import system
+import ./editing
 import ./home { Problem }
 import ./practice
 import ./status
@@ -17,20 +18,23 @@ data Options {
 }
 
 type Command =
-  | practice  // ask the facts that are due, which is the default
-  | status    // show which box each fact is in
+  | practice   // ask the facts that are due, which is the default
+  | edit_list  // change the facts and the time limit in your editor
+  | status     // show which box each fact is in
 
 Options is cli.Cli { dir as "--dir FOLDER", command as "COMMAND" }
+Command is cli.Cli { edit_list as "edit" }
 
 fn run(options: Options) {
   folder = home.open(options.dir?.path())
   match options.command else :practice {
     :practice => practice.run(folder)
+    :edit_list => editing.run(folder)
     :status => Console.print(status.report(folder.load_list(), folder.load_progress()))
   }
 }
 
-fn main() -> u8 {
+pub fn main() -> u8 {
   options = cli.read<Options>("drill") catch e { return cli.report(e) }
   run(options) catch e {
     message = match e {

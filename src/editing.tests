@@ -1,0 +1,121 @@
+// These tests run the real main on a simulated machine, with a stand-in for the parent's editor.
+import tasks
+import server/scenarios {
+  CommandResult, becomes_true, read_file, run_command, start_command, wait, write_file,
+}
+import ./main
+
+const old_list = "time limit: 5\n7 x 8, 8 x 7\n"
+
+// The editor adds the text in ADD to the file, after taking out any "oops" that's already there.
+// It then takes a second to exit, with the code in EXIT.
+fn fake_editor() -> u8 {
+  path: Path = "{Env.get("APP_FILE") else panic("the shell is told which file to edit")}"
+  text = io.read_text(path) catch e { panic("{e}") }
+  added = if text.contains("oops") { "" } else { "{Env.get("ADD") else ""}" }
+  io.save(path, text.replace("oops", "") + added) catch e { panic("{e}") }
+  _ = tasks.sleep(1s)
+  if Env.get("EXIT") is not none { 1 } else { 0 }
+}
+
+fn with_editor(scene: fn()) {
+  scenarios.run(
+    main.main,
+    autostart: false,
+    settings: ["EDITOR=ed"],
+    files: [("kid/facts.txt", old_list)],
+    other_programs: _ => fake_editor(),
+    scene,
+  )
+}
+
+test "a good edit is saved just as it was typed" with scenarios {
+  with_editor(() => {
+    expect run_command("ADD='2+3 # new' --dir kid edit")
+      == CommandResult { stdout: "Saved 3 facts, with a time limit of 5s.\n" }
+    expect read_file("kid/facts.txt") == old_list + "2+3 # new"
+  })
+}
+
+test "the first edit begins with the starter list" with scenarios {
+  with_editor(() => {
+    expect run_command("--dir new edit").exit_code == 0
+    expect read_file("new/facts.txt") == fact_list.starter
+  })
+}
+
+test "each edit with a mistake gets its own draft, and the list stays" with scenarios {
+  with_editor(() => {
+    run = run_command("ADD=oops --dir kid edit")
+    expect run.exit_code == 1
+    expect run.stderr.lines() == [
+      "drill: the list needs mending:",
+      "  line 3: \"oops\" isn't a fact such as 7 x 8 or 3 + 4",
+      "drill: your edit isn't in use, and is kept in kid/draft-1.txt",
+    ]
+
+    expect run_command("ADD=9-2 --dir kid edit").exit_code == 1
+    expect read_file("kid/facts.txt") == old_list
+    expect read_file("kid/draft-1.txt") == old_list + "oops"
+    expect read_file("kid/draft-2.txt") == old_list + "9-2"
+  })
+}
+
+test "at a terminal the parent can go back to their edit and mend it" with scenarios {
+  with_editor(() => {
+    parent = start_command("ADD=2+3,oops --dir kid edit", has_terminal: true)
+    expect becomes_true(2s, () => parent.terminal_output().contains("Edit it again?"))
+    expect read_file("kid/draft-1.txt") == old_list + "2+3,oops"
+    parent.type_text("y\r")
+    expect parent.wait_for_exit(2s) == 0
+    expect read_file("kid/facts.txt") == old_list + "2+3,"
+    expect read_file("kid/draft-1.txt") is none
+  })
+}
+
+test "a list that's already broken can be mended" with scenarios {
+  with_editor(() => {
+    write_file("kid/facts.txt", old_list + "oops")
+    expect run_command("--dir kid edit").exit_code == 0
+    expect read_file("kid/facts.txt") == old_list
+  })
+}
+
+test "a missing or failing editor changes nothing" with scenarios {
+  with_editor(() => {
+    hint = "drill: set VISUAL or EDITOR to your editor, as in: EDITOR=nano drill edit\n"
+    expect run_command("EDITOR= --dir kid edit") == CommandResult { exit_code: 1, stderr: hint }
+    expect run_command("EXIT=1 --dir kid edit") == CommandResult {
+      exit_code: 1,
+      stderr: "drill: the editor failed, so nothing was changed\n",
+    }
+
+    run = run_command("EXIT=1 ADD=2+3 --dir kid edit")
+    draft = run.stderr.trim().cut_text("is kept in ").1 else panic("{run.stderr}")
+    expect run.exit_code == 1 and read_file(draft) == old_list + "2+3"
+    expect read_file("kid/facts.txt") == old_list
+  })
+}
+
+test "of two edits at once, the later is kept as a draft" with scenarios {
+  with_editor(() => {
+    first = start_command("ADD=2+3 --dir kid edit")
+    wait(500ms)
+    second = start_command("ADD=4+5 --dir kid edit")
+    expect first.wait_for_exit(2s) == 0 and second.wait_for_exit(2s) == 1
+    expect second.stderr().contains("the list was changed while you were editing it")
+    expect read_file("kid/facts.txt") == old_list + "2+3"
+    expect read_file("kid/draft-1.txt") == old_list + "4+5"
+  })
+}
+
+test "an edit during a session loses neither the edit nor an answer" with scenarios {
+  with_editor(() => {
+    child = start_command("--dir kid")
+    expect run_command("ADD=2+3 --dir kid edit").exit_code == 0
+    child.type_text("56\n56\n")
+    expect child.wait_for_exit(1s) == 0
+    expect run_command("--dir kid status").stdout.lines()[..2]
+      == ["Box 1 (every session): 2 + 3", "Box 2 (every session): 7 × 8, 8 × 7"]
+  })
+}
