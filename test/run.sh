@@ -1,5 +1,5 @@
 #!/bin/sh
-# Practices with the built program, $PROGRAM, through pipes. It runs in an empty folder.
+# Runs the built program, $PROGRAM, through pipes. It runs in an empty folder.
 set -eu
 
 mkdir kid
@@ -9,3 +9,26 @@ grep -qx '2 right and fast, 0 right but slow, 1 missed. All done!' out
 
 printf '56\n56\n' | "$PROGRAM" --dir kid > out
 [ "$(grep -cx 'Right! Up to box 3.' out)" = 2 ]
+
+# A real clock: the first answer is late, and the second is already waiting.
+printf 'time limit: 0.5\n2 + 3, 3 + 2\n' > kid/facts.txt
+rm out
+{
+  for _ in $(seq 100); do grep -qs "= ?" out && break; sleep 0.1; done
+  sleep 1
+  printf '5\n5\n'
+} | "$PROGRAM" --dir kid > out
+grep -qx '1 right and fast, 1 right but slow, 0 missed. All done!' out
+
+# A real editor process.
+printf '#!/bin/sh\necho "9 x 9" >> "$1"\n' > editor
+VISUAL='sh editor' "$PROGRAM" --dir kid edit > out
+grep -qx 'Saved 3 facts, with a time limit of 500ms.' out
+
+# A list far longer than any child's. Every answer is 0.
+{
+  echo 'time limit: 60'
+  seq 50000 | sed 's/.*/0 x &, & x 0/'
+} > kid/facts.txt
+yes 0 | head -n 100 | "$PROGRAM" --dir kid > out
+grep -qx '100 right and fast, 0 right but slow, 0 missed. 99,900 facts left for next time.' out
