@@ -39,6 +39,8 @@ pub fn Session.new(take progress: Progress, listed: [Fact], time_limit: Duration
     every fact in result.due { (old progress).is_due(fact) }
   }
 
+  claim result.due.is_empty() == not listed.any(fact => (old progress).is_due(fact))
+
   // If anything is due, a list of two facts or more always has a first question.
   claim if not result.due.is_empty() and listed.any(fact => fact != listed[0]) {
     result.question() is not none
