@@ -24,7 +24,7 @@ pub fn run(home: Home) {
 
       io.print_error("drill: {reason}")
       draft = keep_draft(home, text)
-      if e is not Mistakes(_) or not wants_to_try_again() {
+      if e is not Mistakes(_) or not wants_to_try_again(draft) {
         fail Problem { message: "your edit isn't in use, and is kept in {draft}" }
       }
 
@@ -58,9 +58,9 @@ fn keep_draft(home: Home, text: Str) -> Path {
 }
 
 // Ctrl-C means no, and so does having no terminal to ask at.
-fn wants_to_try_again() -> Bool {
+fn wants_to_try_again(draft: Path) -> Bool {
   terminal.prompt(screen => with screen_io.ScreenIo = screen {
-    prompt.confirm("Edit it again?", true)
+    prompt.confirm("Your edit is kept in {draft}. Edit it again?", true)
   }) catch _ {
     false
   }

@@ -64,7 +64,7 @@ test "each edit with a mistake gets its own draft, and the list stays" with scen
 test "at a terminal the parent can go back to their edit and mend it" with scenarios {
   with_editor(() => {
     parent = start_command("ADD=2+3,oops --dir kid edit", has_terminal: true)
-    expect becomes_true(2s, () => parent.terminal_output().contains("Edit it again?"))
+    expect becomes_true(2s, () => parent.terminal_output().contains("draft-1.txt. Edit it again?"))
     expect read_file("kid/draft-1.txt") == old_list + "2+3,oops"
     parent.type_text("y\r")
     expect parent.wait_for_exit(2s) == 0
