@@ -202,3 +202,14 @@ test "a second session is refused while one is running, but status isn't" with s
     expect status_lines()[1] == "Box 2 (every session): 7 × 8, 8 × 7"
   })
 }
+
+test "a run never opens with the miss that ended the last one" with scenarios {
+  with_list(one_family, () => {
+    var missed = ""
+    for _ in 0..20 {
+      question = "{run_command("", input: "1\n").stdout.lines()[1]}"
+      expect question.ends_with(" = ?") and question != missed
+      missed = question
+    }
+  })
+}
