@@ -33,7 +33,7 @@ These hold for the code that runs a session, whatever the list, the saved boxes 
 - Every listed fact in box 1 or 2 is due in every session, and stays due until it's answered right. The questions only run out when nothing is due but the fact that was just missed.
 - A resting fact gets one session closer to being due with each session, and rests for at most 11.
 
-The edit command is also proved to replace the list only with text that the list's reader accepts.
+The function that saves an edited list is also proved to save only text that the list's reader accepts.
 
 ## What's only tested
 
