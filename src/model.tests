@@ -1,0 +1,54 @@
+// The rules in the spec's words, for facts that are known only by their text. It calls none of the
+// program's code, so that a slip there can't be here too.
+import random
+import ./boxes { Verdict }
+
+pub type Model {
+  session: Int = 0,
+  boxes: Map<Text, Int> = Map(),
+  due_in: Map<Text, Int> = Map(),
+  last: Text = "",
+  last_was_wrong: Bool = false,
+  pub readonly due: Set<Text> = Set(),
+  may_borrow: Bool = false,  // whether a resting fact may be asked, to keep a miss from opening
+}
+
+pub fn Model.new() -> Model { Model {} }
+
+pub fn Model.box(self, name: Str) -> Int { @boxes.get(name) else 1 }
+
+pub fn Model.begin_session(edit self, listed: [Text]) {
+  @session += 1
+  @due = Set.of(listed.filter(name => (@due_in.get(name) else 0) <= @session))
+  @may_borrow = @last_was_wrong and @due.keys() == [@last]
+}
+
+pub fn Model.check_question(self, name: Str) {
+  expect @due.has(name) or @may_borrow
+  expect not (@last_was_wrong and name == @last)
+  if family(name) == family(@last) { expect @due.all(other => other == name or other == @last) }
+}
+
+pub fn Model.answer(edit self, name: Str, verdict: Verdict) {
+  var box = @box(name)
+  if verdict is :fast and box < 5 { box += 1 }
+  if verdict is :wrong { box = 1 }
+  @boxes[name] = box
+  @due_in[name] = @session + [1, 1, 3, 6, 12][box - 1]
+  @last = name
+  @last_was_wrong = verdict is :wrong
+  @may_borrow = false
+  if verdict is :wrong { @due.add(name) } else { @due.retain(other => other != name) }
+}
+
+// The questions may only run out when this is true.
+pub fn Model.is_finished(self) -> Bool {
+  not @may_borrow and @due.all(name => @last_was_wrong and name == @last)
+}
+
+fn family(name: Str) -> List<Str> { name.words().list().sorted() }
+
+// Most answers are fast, so that facts reach the high boxes.
+pub fn draw_verdict(edit rng: random.Rng) -> Verdict {
+  if rng.chance(0.7) { :fast } else if rng.chance(0.3) { :slow } else { :wrong }
+}

@@ -1,0 +1,118 @@
+// These tests run the real main on a simulated machine, with a child who knows only what's printed.
+import server/scenarios {
+  HostProcess, becomes_true, power_loss, run_command, start_command, wait, write_file,
+}
+import ./main
+import ./model { Model, draw_verdict }
+
+// Only the two facts of a family share an answer, so one that's judged against another is wrong.
+const pool: List<Text> = ["2 × 3", "3 × 2", "2 + 3", "3 + 2", "7 × 8", "8 × 7", "5 × 5", "9 + 0"]
+
+fn write_list(listed: [Text], time_limit: Duration) {
+  write_file("kid/facts.txt", "time limit: {time_limit}\n{listed.join(", ")}\n")
+}
+
+fn right_answer(name: Str) -> Int {
+  [left, sign, right] = name.words().list() else panic("{name} isn't a question")
+  (a, b) = (left.to_int() else panic("{name}"), right.to_int() else panic("{name}"))
+  if sign == "+" { a + b } else { a * b }
+}
+
+type Child { process: HostProcess, lines_read: Size = 0 }
+
+fn Child.start() -> Child { Child { process: start_command("--dir kid") } }
+
+fn Child.read_line(edit self) -> Text {
+  expect becomes_true(1s, () => @process.stdout().count("\n") > @lines_read)
+  @lines_read += 1
+  "{@process.stdout().lines()[@lines_read - 1]}"
+}
+
+// Answers the question so as to get this verdict, and returns what the program says to that.
+fn Child.answer(edit self, name: Str, verdict: Verdict, time_limit: Duration) -> Text {
+  wait(if verdict is :slow { time_limit + 100ms } else { time_limit - 1s })
+  @process.type_text("{right_answer(name) + Int(verdict is :wrong)}\n")
+  @read_line()
+}
+
+type Stop = quit | end_of_input | kill | power_cut
+
+fn Child.stop(self, how: Stop) {
+  match how {
+    :quit => @process.type_text("q\n")
+    :end_of_input => @process.close_input()
+    :kill => @process.signal(:kill)
+    :power_cut => power_loss()
+  }
+
+  code = @process.wait_for_exit(1s)
+  if how is :quit | :end_of_input { expect code == 0 }
+}
+
+fn expected_feedback(name: Str, verdict: Verdict, box: Int) -> Text {
+  match verdict {
+    :fast if box < 5 => "Right! Up to box {box + 1}."
+    :fast => "Right! It stays in box 5."
+    :slow => "Right, but a little slow. It stays in box {box}."
+    :wrong if box > 1 => "Not quite: {name} = {right_answer(name)}. Back to box 1."
+    :wrong => "Not quite: {name} = {right_answer(name)}. It stays in box 1."
+  }
+}
+
+// Plays one run, which may be stopped at any question, and brings the model up to date.
+fn play(edit rng: random.Rng, edit kept: Model, listed: [Text], time_limit: Duration) {
+  var child = Child.start(), now = copy kept
+  now.begin_session(listed)
+  greeting = child.read_line()
+  if now.due.is_empty() {
+    expect greeting == "Nothing is due this session. Well done!"
+    expect child.process.wait_for_exit(1s) == 0
+    kept = now
+    return
+  }
+
+  while child.read_line().strip_suffix(" = ?") is some(name) {
+    expect listed.has(name)
+    now.check_question(name)
+    if rng.chance(0.1) { return child.stop(Stop.all[rng.below(Stop.all.size)]) }
+
+    verdict = draw_verdict(edit rng)
+    expect child.answer(name, verdict, time_limit)
+      == expected_feedback(name, verdict, now.box(name))
+    now.answer(name, verdict)
+    kept = copy now
+  }
+
+  expect now.is_finished() and child.process.wait_for_exit(1s) == 0
+}
+
+fn check_status(kept: Model, listed: [Text]) {
+  lines = run_command("--dir kid status").stdout.lines().map(line => "{line}")
+  for box in 1..=5 {
+    names = listed.filter(name => kept.box(name) == box)
+    expect lines[box - 1].ends_with(
+      ": " + if names.is_empty() { "empty" } else { names.join(", ") }
+    )
+  }
+
+  var next = copy kept
+  next.begin_session(listed)
+  expect lines[5].starts_with("Due next session: {next.due.size} of {listed.size}.")
+}
+
+test "what the child sees follows a model of the spec, run after run" (seed: Int) with scenarios {
+  scenarios.run(main.main, autostart: false, () => {
+    var rng = random.new(seed), kept = Model.new(), listed = List<Text>(), time_limit = 0s
+    for run in 0..14 {
+      // Now and then the parent changes the list.
+      if run == 0 or rng.chance(0.15) {
+        listed = rng.sample(pool, rng.between(2, pool.size))
+        time_limit = 1s * rng.between(2, 9)
+        write_list(listed, time_limit)
+      }
+
+      play(edit rng, edit kept, listed, time_limit)
+      check_status(kept, listed)
+    }
+  })
+}
