@@ -1,6 +1,8 @@
 // These tests run the real main on a simulated machine, with a child who knows only what's printed.
+import tasks
 import server/scenarios {
-  HostProcess, becomes_true, power_loss, run_command, start_command, wait, write_file,
+  HostProcess, becomes_true, power_loss, read_file, run_command, set_disk_fault, start_command,
+  wait, write_file,
 }
 import ./main
 import ./model { Model, draw_verdict }
@@ -9,7 +11,7 @@ import ./model { Model, draw_verdict }
 const pool: List<Text> = ["2 × 3", "3 × 2", "2 + 3", "3 + 2", "7 × 8", "8 × 7", "5 × 5", "9 + 0"]
 
 fn write_list(listed: [Text], time_limit: Duration) {
-  write_file("kid/facts.txt", "time limit: {time_limit}\n{listed.join(", ")}\n")
+  write_file("kid/facts.txt", "time limit: {time_limit.seconds()}\n{listed.join(", ")}\n")
 }
 
 fn right_answer(name: Str) -> Int {
@@ -114,5 +116,79 @@ test "what the child sees follows a model of the spec, run after run" (seed: Int
       play(edit rng, edit kept, listed, time_limit)
       check_status(kept, listed)
     }
+  })
+}
+
+fn saved_progress() -> Text? { read_file("kid/progress.json") }
+
+test "every kind of answer from every box is kept once it's told" with scenarios {
+  (box, verdict, how) = (each(1..=5), each(Verdict.all), each(Stop.all))
+  scenarios.run(main.main, autostart: false, () => {
+    write_list(["7 × 8", "2 + 3"], 5s)
+
+    // Both facts have rested for as long as any does, so there's a second question to stop at.
+    card = "\{\"box\":{box},\"sat_out\":11}"
+    write_file("kid/progress.json", "\{\"cards\":\{\"7 × 8\":{card},\"2 + 3\":{card}}}")
+    var child = Child.start()
+    _ = child.read_line()
+    name = "{child.read_line().trim_suffix(" = ?")}"
+    expect child.answer(name, verdict, 5s) == expected_feedback(name, verdict, box)
+    child.stop(how)
+
+    new_box = match verdict {
+      :fast => [2, 3, 4, 5, 5][box - 1]
+      :slow => box
+      :wrong => 1
+    }
+
+    saved = saved_progress() else ""
+    expect saved.contains("\"{name}\":\{\"box\":{new_box},\"sat_out\":0}")
+      and saved.count(card) == 1
+    expect saved.contains("\"previous\":\{\"fact\":\"{name}\",\"was_wrong\":{verdict is :wrong}}")
+  })
+}
+
+// How many facts are in box 2, and whether the last answer was wrong, after `count` of the answers
+// 54, 56 and 56.
+table after_answers(count: Int) -> (Size, Bool) {
+  0    => (0, false)
+  1    => (0, true)
+  2    => (1, false)
+  else => (2, false)
+}
+
+test "whatever fails during a session, no answer that was told is lost" with scenarios {
+  scenarios.run(main.main, autostart: false, () => {
+    write_list(["7 × 8", "8 × 7"], 60s)
+    run = simulate(() => run_command("--dir kid", input: "54\n56\n56\n"))
+    told = run.stdout.count("box")
+    if run.exit_code == 0 { expect told == 3 }
+
+    // One more may have been saved just before it could be told.
+    power_loss()
+    expect run_command("--dir kid status").exit_code == 0
+    saved = saved_progress() else ""
+    kept = (saved.count(`"box":2`), saved.contains(`"was_wrong":true`))
+    expect kept == after_answers(told) or kept == after_answers(told + 1)
+  })
+}
+
+test "a session with nothing due says so only once it has been counted" with scenarios {
+  scenarios.run(main.main, autostart: false, () => {
+    write_list(["7 × 8", "8 × 7"], 5s)
+    write_file("kid/progress.json", `{"cards":{"7 × 8":{"box":3},"8 × 7":{"box":3}}}`)
+    set_disk_fault(:full)
+    run = run_command("--dir kid")
+    expect run.exit_code == 1 and run.stdout == "" and run.stderr.contains("kid/progress.json")
+  })
+}
+
+test "two sessions at once lose no answer" with scenarios {
+  scenarios.run(main.main, autostart: false, () => {
+    write_list(["7 × 8", "8 × 7"], 60s)
+    runs = simulate(only: [], () => tasks.map_index(2, _ => run_command("--dir kid", "56\n56\n")))
+    played = runs.count(run => run.exit_code == 0)
+    expect played > 0 and runs.count(run => run.stderr.contains("already running")) == 2 - played
+    expect (saved_progress() else "").count("\"box\":{1 + played}") == 2
   })
 }
