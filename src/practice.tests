@@ -1,9 +1,11 @@
 // These tests run the real main on a simulated machine, with a child who knows only what's printed.
+import sim
 import tasks
 import server/scenarios {
   HostProcess, becomes_true, power_loss, read_file, run_command, set_disk_fault, start_command,
   wait, write_file,
 }
+import extra/tui
 import ./main
 import ./model { Model, draw_verdict }
 
@@ -190,5 +192,108 @@ test "two sessions at once lose no answer" with scenarios {
     played = runs.count(run => run.exit_code == 0)
     expect played > 0 and runs.count(run => run.stderr.contains("already running")) == 2 - played
     expect (saved_progress() else "").count("\"box\":{1 + played}") == 2
+  })
+}
+
+// Types the line at the first question about a family, and returns what the program says to it.
+fn reply_to(family: [Text], line: Str) -> Text {
+  write_list(family, 5s)
+  "{run_command("--dir kid", input: "{line}\n").stdout.lines()[2]}"
+}
+
+test "only the very number is right" with scenarios {
+  scenarios.run(main.main, autostart: false, () => {
+    // The last two are 56 in their last 18 digits, and in their low 64 bits.
+    near_miss =
+      each("-56", "-056", "55", "57", "65", "560", "1000000000000000056", "18446744073709551672")
+    expect reply_to(["7 × 8", "8 × 7"], near_miss).starts_with("Not quite")
+  })
+}
+
+test "a number that's too large isn't taken for 0" with scenarios {
+  scenarios.run(main.main, autostart: false, () => {
+    expect reply_to(["0 × 8", "8 × 0"], "99999999999999999999").starts_with("Not quite")
+  })
+}
+
+test "the largest answer can be typed" with scenarios {
+  scenarios.run(main.main, autostart: false, () => {
+    family: List<Text> = ["999999999 × 999999998", "999999998 × 999999999"]
+    expect reply_to(family, "999999997000000002") == "Right! Up to box 2."
+  })
+}
+
+test "the right digits among other marks are no answer" with scenarios {
+  scenarios.run(main.main, autostart: false, () => {
+    slip = each("--56", "+56", "56-", "5 6", "56.5", "56 57", "=56")
+    expect reply_to(["7 × 8", "8 × 7"], slip) == "Type a number, or q to stop."
+  })
+}
+
+test "the parent's time limit holds to the millisecond" with scenarios {
+  sim.set_max_delay(0ms)  // Otherwise each simulated read or write takes 2 ms.
+  (took, expected) =
+    each((2499ms, "Right! Up to box 2."), (2501ms, "Right, but a little slow. It stays in box 1."))
+
+  scenarios.run(main.main, autostart: false, () => {
+    write_file("kid/facts.txt", "time limit: 2.5\n7 x 8, 8 x 7\n")
+    child = start_command("--dir kid")
+
+    // The time that it takes to save the first answer isn't counted against the second.
+    wait(1s)
+    child.type_text("56\n")
+    for _ in 0..1000 {
+      if child.stdout().count(" = ?") < 2 { wait(1ms) }
+    }
+
+    wait(took)
+    child.type_text("56\n")
+    expect child.wait_for_exit(1s) == 0 and child.stdout().lines()[4] == expected
+  })
+}
+
+fn screen_lines(child: HostProcess) -> List<Text> {
+  var pane = tui.Pane.new(80, 24, 0)
+  _ = pane.push(child.terminal_output().bytes)
+  pane.frame(0).text().lines().filter(line => not line.is_blank()).map(line => "{line.trim()}")
+}
+
+test "at a terminal the question on the screen is the one that's judged" with scenarios {
+  scenarios.run(main.main, autostart: false, () => {
+    write_list(pool, 5s)
+    child = start_command("--dir kid", has_terminal: true)
+    var expected = Model.new()
+    expected.begin_session(pool)
+    for verdict in [Verdict.wrong, :fast, :wrong, :fast, :fast, :wrong] {
+      wait(1s)
+      name = "{(screen_lines(child).last() else "").trim_suffix(" =")}"
+      expected.check_question(name)
+      child.type_text("{right_answer(name) + Int(verdict is :wrong)}\r")
+      wait(1s)
+      expect screen_lines(child).last_items(2)[0] == expected_feedback(name, verdict, 1)
+      expected.answer(name, verdict)
+    }
+
+    child.type_text("q\r")
+    expect child.wait_for_exit(1s) == 0
+    check_status(expected, pool)
+  })
+}
+
+test "each session has a new order" with scenarios {
+  scenarios.run(main.main, autostart: false, () => {
+    // Twenty families have so many orders that no two of these runs will share one by chance.
+    var listed = List<Text>(), orders = Set<Text>()
+    for number in 1..=20 { listed.push("0 × {number}") }
+    write_list(listed, 5s)
+    for _ in 0..12 {
+      // With the same start each time, only the shuffle can make the order differ.
+      write_file("kid/progress.json", `{}`)
+      run = run_command("--dir kid", input: "0\n".repeat(20))
+      expect run.stdout.ends_with("20 right and fast, 0 right but slow, 0 missed. All done!\n")
+      orders.add(run.stdout)
+    }
+
+    expect orders.size == 12
   })
 }
