@@ -1,7 +1,8 @@
 // These tests run the real main on a simulated machine, with a stand-in for the parent's editor.
 import tasks
 import server/scenarios {
-  CommandResult, becomes_true, read_file, run_command, start_command, wait, write_file,
+  CommandResult, becomes_true, main_host, power_loss, read_file, run_command, set_disk_fault,
+  start_command, wait, write_file,
 }
 import ./main
 
@@ -11,9 +12,9 @@ const old_list = "time limit: 5\n7 x 8, 8 x 7\n"
 // It then takes a second to exit, with the code in EXIT.
 fn fake_editor() -> u8 {
   path: Path = "{Env.get("APP_FILE") else panic("the shell is told which file to edit")}"
-  text = io.read_text(path) catch e { panic("{e}") }
+  text = io.read_text(path) catch _ { return 1 }
   added = if text.contains("oops") { "" } else { "{Env.get("ADD") else ""}" }
-  io.save(path, text.replace("oops", "") + added) catch e { panic("{e}") }
+  io.save(path, text.replace("oops", "") + added) catch _ { return 1 }
   _ = tasks.sleep(1s)
   if Env.get("EXIT") is not none { 1 } else { 0 }
 }
@@ -117,5 +118,96 @@ test "an edit during a session loses neither the edit nor an answer" with scenar
     expect child.wait_for_exit(1s) == 0
     expect run_command("--dir kid status").stdout.lines()[..2]
       == ["Box 1 (every session): 2 + 3", "Box 2 (every session): 7 × 8, 8 × 7"]
+  })
+}
+
+test "an edit that can't be kept on the disk is printed in full" with scenarios {
+  added = each("2+3 # good", "2+3 # bad\n9-2")
+  with_editor(() => {
+    parent = start_command("ADD='{added}' --dir kid edit")
+
+    // By now the editor has saved its file, but it hasn't exited.
+    wait(500ms)
+    set_disk_fault(:full)
+    expect parent.wait_for_exit(2s) == 1
+    expect parent.stderr().ends_with("so here is your edit:\n{old_list}{added}\n")
+    expect read_file("kid/facts.txt") == old_list and read_file("kid/draft-1.txt") is none
+  })
+}
+
+test "a good edit that can't replace the list is kept as a draft" with scenarios {
+  with_editor(() => {
+    parent = start_command("ADD=2+3 --dir kid edit")
+    wait(500ms)
+    main_host().edit_disk(disk => disk.denied.push("kid/facts.txt"))
+    expect parent.wait_for_exit(2s) == 1 and parent.stderr().contains("kept in kid/draft-1.txt")
+    expect read_file("kid/facts.txt") == old_list
+    expect read_file("kid/draft-1.txt") == old_list + "2+3"
+  })
+}
+
+// Whether the message has the text itself, or names a file in the folder that does.
+fn leads_to(message: Str, text: Str) -> Bool {
+  message.contains(text)
+    or message.words()
+      .any(word => word.starts_with("kid/") and read_file(word.trim_suffix(":")) == text)
+}
+
+test "whichever disk call fails after the editor, the parent is shown where the edit is"
+    with scenarios {
+  (added, calls_that_work) = (each("2+3 ", "9-2 "), each(0..60))
+  typed = old_list + added
+  with_editor(() => {
+    parent = start_command("ADD='{added}' --dir kid edit")
+    wait(500ms)
+    main_host().edit_disk(disk => disk.failing_calls.push(calls_that_work))
+    code = parent.wait_for_exit(2s)
+    is_unused = main_host().edit_disk(disk => not replace(edit disk.failing_calls, []).is_empty())
+    if calls_that_work == 59 { expect is_unused }  // So every call has had its turn.
+
+    if code == 0 {
+      expect read_file("kid/facts.txt") == typed
+    } else {
+      expect code == 1 and leads_to(parent.stderr(), typed)
+    }
+  })
+}
+
+// Here the program may be killed, or its messages lost, so it can't always say where the edit is.
+test "whatever fails during an edit, the list works and what's said to be kept is" with scenarios {
+  (added, is_good) = each(("2+3 ", true), ("9-2 ", false))
+  typed = old_list + added
+  with_editor(() => {
+    run = simulate(() => run_command("ADD='{added}' --dir kid edit"))
+    power_loss()
+    list = read_file("kid/facts.txt")
+    expect list == old_list or (is_good and list == typed)
+    if run.exit_code == 0 { expect is_good and list == typed }
+    if run.stderr.contains("kept in kid/draft-1.txt") {
+      expect read_file("kid/draft-1.txt") == typed
+    }
+  })
+}
+
+test "a parent who stops mending keeps every draft" with scenarios {
+  with_editor(() => {
+    parent = start_command("ADD=9-2, --dir kid edit", has_terminal: true)
+    expect becomes_true(2s, () => parent.terminal_output().contains("draft-1.txt. Edit it again?"))
+    parent.type_text("\r")
+    expect becomes_true(2s, () => parent.terminal_output().contains("draft-2.txt. Edit it again?"))
+    parent.type_text(each("n\r", "\u{3}", "\u{4}"))
+    expect parent.wait_for_exit(2s) == 1
+    expect read_file("kid/facts.txt") == old_list
+    expect read_file("kid/draft-1.txt") == old_list + "9-2,"
+    expect read_file("kid/draft-2.txt") == old_list + "9-2,9-2,"
+  })
+}
+
+test "no edit touches the boxes" with scenarios {
+  with_editor(() => {
+    _ = run_command("--dir kid", input: "56\n54\n")
+    saved = read_file("kid/progress.json")
+    _ = run_command("{each("ADD=2+3", "ADD=oops", "ADD=2+3 EXIT=1")} --dir kid edit")
+    expect saved is not none and read_file("kid/progress.json") == saved
   })
 }
