@@ -213,3 +213,25 @@ test "a run never opens with the miss that ended the last one" with scenarios {
     }
   })
 }
+
+test "the folder comes from --dir, XDG_DATA_HOME or HOME, in that order" with scenarios {
+  (command, folder) = each(
+    ("XDG_DATA_HOME=/data --dir sam", "sam"),
+    ("XDG_DATA_HOME=/data", "/data/drill"),
+    ("HOME=/home/sam", "/home/sam/.local/share/drill"),
+  )
+
+  with_list(one_family, () => {
+    expect run_command(command, input: "1\n").exit_code == 0
+    expect read_file("{folder}/progress.json") is not none and read_file(progress_file) is none
+  })
+}
+
+test "with no folder or a bad command line, nothing is asked" with scenarios {
+  scenarios.run(main, autostart: false, () => {
+    hint = "drill: HOME isn't set, so name a folder with --dir\n"
+    expect run_command("HOME= practice") == CommandResult { exit_code: 1, stderr: hint }
+    run = run_command("--dir sam practise")
+    expect run.exit_code == 2 and run.stdout == ""
+  })
+}
