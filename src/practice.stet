@@ -12,6 +12,17 @@ import ./home { Home }
 import ./session { Session }
 
 pub fn run(home: Home) {
+  // The child is shown the session's next question, and gets one try at it.
+  claim before ask(shown) { last Session.question returned some(next) and next == shown }
+  claim before ask(_) { ask.calls.size == Session.answer.calls.size }
+
+  // What's judged is what they typed, against the fact that they were shown.
+  claim before Session.answer(_, judged, given) {
+    last ask(judged) returned some(typed) and typed == given
+  }
+
+  claim after ask(shown) returned some(_) { Session.answer(asked: shown) called }
+
   _lock = home.lock_progress()
   list = home.load_list()
   var listed = list.facts.keys(), rng = random.new(Random.bytes(8).load_le64(0))
@@ -46,8 +57,33 @@ pub fn run(home: Home) {
 // Asks until a number is typed, or returns none if the child stops. A slip such as a stray Enter
 // isn't a wrong answer, but the clock keeps running, so it buys no time.
 fn ask(fact: Fact) -> Answer? {
+  claim before read_line(question) { question == "{fact} =" }
+
+  // The answer is the number that was typed, sign and all.
+  claim if succeeds and result is some(answer) {
+    last read_line returned some(line)
+      and parsed_int(unicode.trim(line)) is some(number)
+      and if Int.min_value() <= number <= Int.max_value() {
+        answer.number == number
+      } else {
+        answer.number is none
+      }
+  }
+
+  // Its time runs from before the question was first shown until after that line was read.
+  claim before read_line(_) { Clock.monotonic called }
+  claim after read_line(_) returned some(_) { Clock.monotonic called }
+  claim if succeeds and result is some(answer) {
+    Clock.monotonic.calls.size > 0
+      and Clock.monotonic.calls[0].result is some(start)
+      and last Clock.monotonic returned end
+      and answer.took == end - start
+  }
+
   asked_at = Clock.monotonic()
   loop {
+    invariant Clock.monotonic.calls.size > 0 and Clock.monotonic.calls[0].result == asked_at
+
     line = try read_line("{fact} =")
     took = Clock.monotonic() - asked_at
     typed = unicode.trim(line)

@@ -81,7 +81,7 @@ pub fn Session.question(self) -> Fact? {
 
 // Takes the answer to `asked`, which is the current question.
 pub fn Session.answer(edit self, asked: Fact, answer: Answer) -> Verdict {
-  require @question() == asked
+  proved require @question() == asked
   claim result == boxes.judge(asked, answer, @time_limit) and @time_limit == old @time_limit
   claim @progress.card(asked).box == boxes.next_box((old @progress).card(asked).box, result)
   claim @progress.card(asked).rest_left() == boxes.sessions_off(@progress.card(asked).box)
