@@ -31,6 +31,9 @@ pub const starter = """
   """
 
 pub fn parse(text: Str) -> FactList {
+  // A session needs a second fact to ask after a miss, and an answer needs some time.
+  claim if succeeds { result.facts.size >= 2 and result.time_limit > 0s }
+
   var listed = Set<Fact>(), time_limit: Duration? = none, has_limit_line = false
   var messages = List<Text>()
 

@@ -12,6 +12,24 @@ import ./home { Home }
 import ./session { Session }
 
 pub fn run(home: Home) {
+  // The session has the saved boxes, all of the parent's facts, and the parent's time limit.
+  claim before Session.new(boxes_so_far, _, _) {
+    last Home.load_progress returned saved and identical(saved, boxes_so_far)
+  }
+
+  claim before Session.new(_, facts_to_ask, limit) {
+    last Home.load_list returned loaded
+      and limit == loaded.time_limit
+      and every one: Fact { facts_to_ask.has(one) == loaded.facts.has(one) }
+  }
+
+  // It only ends when the questions run out or the child stops.
+  claim if succeeds {
+    last Session.question returned none
+      or ask returned none
+      or last Session.new returned begun and begun.due.is_empty()
+  }
+
   // The child is shown the session's next question, and gets one try at it.
   claim before ask(shown) { last Session.question returned some(next) and next == shown }
   claim before ask(_) { ask.calls.size == Session.answer.calls.size }
