@@ -61,6 +61,15 @@ pub fn Home.save_draft(self, text: Str) -> Path {
 
 // A damaged file is refused, since starting afresh would overwrite it.
 pub fn Home.load_progress(self) -> Progress {
+  // Only a missing file means a fresh start.
+  claim before io.read(path, _) { path == @progress_path() }
+  claim if succeeds {
+    io.read failed io.Error { reason: :missing, .. }
+      or any json.decode_saved<Progress>(source) returned decoded {
+        io.read returned source and identical(decoded, result)
+      }
+  }
+
   saved = io.read(@progress_path()) catch io.Error { reason: :missing, .. } {
     return Progress.new()
   }
@@ -71,6 +80,12 @@ pub fn Home.load_progress(self) -> Progress {
 }
 
 pub fn Home.save_progress(self, progress: Progress) {
+  claim if succeeds {
+    any io.save(path, data, is_durable) returned _ {
+      path == @progress_path() and json.spells(data, progress) and is_durable
+    }
+  }
+
   io.save(@progress_path(), json.encode(progress))
 }
 

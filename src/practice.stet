@@ -41,6 +41,27 @@ pub fn run(home: Home) {
 
   claim after ask(shown) returned some(_) { Session.answer(asked: shown) called }
 
+  // Nothing is printed after an answer until the boxes that it left have been saved.
+  claim before Console.print(_) {
+    after Session.answer(answered, _, _) returned _ {
+      any Home.save_progress(_, saved) returned _ { identical(saved, answered.progress) }
+    }
+  }
+
+  // No save puts back older boxes.
+  claim before Home.save_progress(_, saved) {
+    if Session.answer called {
+      last Session.answer(answered, _, _) returned _ and identical(saved, answered.progress)
+    } else {
+      last Session.new returned begun and identical(saved, begun.progress)
+    }
+  }
+
+  // A session with nothing due still counts, so that resting facts come back.
+  claim after Session.new(_, _, _) returned begun {
+    if succeeds and begun.due.is_empty() { Home.save_progress returned _ }
+  }
+
   _lock = home.lock_progress()
   list = home.load_list()
   var listed = list.facts.keys(), rng = random.new(Random.bytes(8).load_le64(0))
