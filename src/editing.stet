@@ -7,7 +7,29 @@ import extra/prompt
 import ./fact_list { Mistakes }
 import ./home { Home, Problem }
 
+// Whether the text has been saved, as the list or as a draft.
+spec fn is_kept(typed: Str) -> Bool {
+  Home.save_list(text: typed) returned _ or Home.save_draft(text: typed) returned _
+}
+
 pub fn run(home: Home) {
+  // Whatever the parent typed ends up in the list, in a draft, or else in the failure's message.
+  claim after open_editor(_, _) returned typed {
+    is_kept(typed) or (fails Problem { message } and message.ends_with(typed))
+  }
+
+  // Going back to the editor begins from what they typed, which is already in a draft.
+  claim before open_editor(_, shown) {
+    not open_editor called
+      or (last open_editor returned typed and typed == shown and is_kept(typed))
+  }
+
+  // Only their own text is saved, and no draft goes until it has been.
+  claim before Home.save_list(_, _, saved) { last open_editor returned typed and typed == saved }
+  claim before io.remove(removed, _) {
+    Home.save_list returned _ and any Home.save_draft(_, _) returned path { path == removed }
+  }
+
   original = home.snapshot_list()
   var text = if original.bytes is some(bytes) { bytes.utf8_lossy() } else { fact_list.starter }
 
@@ -39,6 +61,10 @@ pub fn run(home: Home) {
 }
 
 fn open_editor(home: Home, text: Str) -> Text {
+  claim if succeeds {
+    last user.any_editor(text) returned :saved(edited) and edited == result
+  }
+
   message = match user.any_editor(text, home.folder, ".txt") {
     :saved(edited) => return edited
     :no_editor => "set VISUAL or EDITOR to your editor, as in: EDITOR=nano drill edit"

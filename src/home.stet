@@ -43,6 +43,12 @@ pub fn Home.save_list(self, original: Snapshot, text: Str) -> FactList {
     fact_list.parse(text) returned _ and data == text.bytes
   }
 
+  claim if succeeds {
+    any Snapshot.replace_if_unchanged(seen, path, _, _) returned _ {
+      seen == original and path == @list_path()
+    }
+  }
+
   list = fact_list.parse(text)
   original.replace_if_unchanged(@list_path(), text)
   list
@@ -50,6 +56,10 @@ pub fn Home.save_list(self, original: Snapshot, text: Str) -> FactList {
 
 // Saves the text under a name that no earlier draft has, and returns that.
 pub fn Home.save_draft(self, text: Str) -> Path {
+  claim if succeeds {
+    any io.save_new(saved_at, data, _) returned _ { saved_at == result and data == text.bytes }
+  }
+
   var number = 0
   loop {
     number += 1
