@@ -28,6 +28,15 @@ fn Home.progress_path(self) -> Path { "{@folder}/progress.json" }
 
 // Returns the parent's list, or the starter list if there's none yet.
 pub fn Home.load_list(self) -> FactList {
+  claim before io.read_text(path, _) { path == @list_path() }
+  claim before fact_list.parse(source) {
+    io.read_text returned source or io.read_text failed io.Error { reason: :missing, .. }
+  }
+
+  claim if succeeds {
+    last fact_list.parse returned parsed and identical(parsed, result)
+  }
+
   text = io.read_text(@list_path()) catch io.Error { reason: :missing, .. } { fact_list.starter }
   fact_list.parse(text) catch mistakes {
     fail Problem { message: "{@list_path()} needs mending:\n{mistakes}" }
@@ -39,15 +48,13 @@ pub fn Home.snapshot_list(self) -> Snapshot { file_changes.snapshot(@list_path()
 // Replaces the list, unless the text has mistakes or someone has changed the list since it was
 // read.
 pub fn Home.save_list(self, original: Snapshot, text: Str) -> FactList {
+  claim never uses files except [Snapshot.replace_if_unchanged]
+  claim before Snapshot.replace_if_unchanged(_, path, _, _) { path == @list_path() }
   claim before Snapshot.replace_if_unchanged(_, _, data, _) {
     fact_list.parse(text) returned _ and data == text.bytes
   }
 
-  claim if succeeds {
-    any Snapshot.replace_if_unchanged(seen, path, _, _) returned _ {
-      seen == original and path == @list_path()
-    }
-  }
+  claim if succeeds { Snapshot.replace_if_unchanged(original) returned _ }
 
   list = fact_list.parse(text)
   original.replace_if_unchanged(@list_path(), text)
@@ -56,6 +63,7 @@ pub fn Home.save_list(self, original: Snapshot, text: Str) -> FactList {
 
 // Saves the text under a name that no earlier draft has, and returns that.
 pub fn Home.save_draft(self, text: Str) -> Path {
+  claim never uses files except [io.save_new]
   claim if succeeds {
     any io.save_new(saved_at, data, _) returned _ { saved_at == result and data == text.bytes }
   }
@@ -90,17 +98,20 @@ pub fn Home.load_progress(self) -> Progress {
 }
 
 pub fn Home.save_progress(self, progress: Progress) {
-  claim if succeeds {
-    any io.save(path, data, is_durable) returned _ {
-      path == @progress_path() and json.spells(data, progress) and is_durable
-    }
+  claim never uses files except [io.save]
+  claim before io.save(path, data, is_durable) {
+    path == @progress_path() and json.spells(data, progress) and is_durable
   }
+
+  claim if succeeds { io.save returned _ }
 
   io.save(@progress_path(), json.encode(progress))
 }
 
 // Keeps other sessions out until the result is dropped, as each would overwrite the other's boxes.
 pub fn Home.lock_progress(self) -> io.Lock {
+  claim never uses files except [io.lock]
+
   io.lock("{@folder}/", 0s) catch io.Error { reason: :busy, .. } {
     fail Problem { message: "another session is already running in {@folder}" }
   }

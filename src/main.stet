@@ -6,10 +6,28 @@ import io
 import screen_io
 import settings
 import system
+import user
 import ./editing
-import ./home { Problem }
+import ./home { Home, Problem }
 import ./practice
 import ./status
+
+// These are the only ways in which any command changes a file, and each has its own claims.
+claim never uses files except [
+  files.read,
+  io.make_folders,
+  Home.lock_progress,
+  Home.save_progress,
+  Home.save_list,
+  Home.save_draft,
+  user.any_editor,
+  io.remove,
+]
+
+// So only practice changes the boxes, and only an edit changes the list.
+claim never uses Home.save_progress except [practice.run]
+claim never uses Home.save_list except [editing.run]
+claim never uses io.remove except [editing.run]
 
 // Drills addition and multiplication facts in five Leitner boxes.
 data Options {
