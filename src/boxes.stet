@@ -46,3 +46,6 @@ pub table sessions_off(box: BoxNumber) -> Size {
 claim every low: BoxNumber, high: BoxNumber {
   if low <= high { sessions_off(low) <= sessions_off(high) }
 }
+
+// Boxes 1 and 2 never rest, and the others always do.
+claim every box: BoxNumber { (sessions_off(box) > 0) == (box >= 3) }

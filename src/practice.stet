@@ -48,7 +48,16 @@ pub fn run(home: Home) {
     }
   }
 
-  // No save puts back older boxes.
+  // Each answer builds on those before it, and no save puts back older boxes.
+  claim Session.new.calls.size <= 1
+  claim before Session.answer(current, _, _) {
+    if Session.answer called {
+      last Session.answer(answered, _, _) returned _ and identical(current, answered)
+    } else {
+      last Session.new returned begun and identical(current, begun)
+    }
+  }
+
   claim before Home.save_progress(_, saved) {
     if Session.answer called {
       last Session.answer(answered, _, _) returned _ and identical(saved, answered.progress)
@@ -133,6 +142,8 @@ fn ask(fact: Fact) -> Answer? {
 }
 
 fn is_whole_number(text: Str) -> Bool {
+  claim result == (parsed_int(text) is not none and not text.starts_with("+"))
+
   digits = text.trim_prefix("-")
   not digits.is_empty() and digits.bytes.all(byte => byte.is_digit())
 }
