@@ -21,10 +21,10 @@
 - A run counts as a session once it has an answer, or if nothing is due. A due fact that isn't answered stays due.
 - The rules about order go by the questions that were answered. One that the child stops at doesn't count.
 - The clock runs from when the question is shown until Enter, and an answer exactly at the limit is in time.
-- Input that isn't a whole number is no answer. The question stays, and its clock keeps running.
+- Input that isn't a whole number is no answer. The question stays, and its clock keeps running. A number with a minus sign is an answer, so -56 is a miss for 7 × 8.
 - Without a terminal, each question is printed as a line, and answers are read as lines.
 - Facts use + or × (also typed x, X or *), with whole numbers of up to nine digits. A fact that's listed twice counts once. Listing 7 × 8 doesn't add 8 × 7.
 - A new fact starts in box 1. One that's taken off the list has its old box if it's put back.
-- An edit is refused if it has mistakes, or if the list changed meanwhile. It's then kept as draft-N.txt beside the list. At a terminal, the parent can go straight back to mend mistakes.
+- An edit is refused if it has mistakes, or if the list changed meanwhile. It's then kept as draft-N.txt beside the list, or printed in full if that can't be saved. At a terminal, the parent can go straight back to mend mistakes.
 - A session uses the list as it was when the session began. A second session in the same folder is refused.
 - A bad list, damaged progress or a failed save stops the command with exit code 1, and a bad command line with 2. Damaged progress is never overwritten.

@@ -31,13 +31,27 @@ These hold for the code that runs a session, whatever the list, the saved boxes 
 - A fact that was just missed is never the next question.
 - Two facts of a family only come back to back when no third fact is due.
 - Every listed fact in box 1 or 2 is due in every session, and stays due until it's answered right. The questions only run out when nothing is due but the fact that was just missed.
-- A resting fact gets one session closer to being due with each session, and rests for at most 11.
+- A fact in box 3, 4 or 5 rests after an answer. It gets one session closer to being due with each session, and rests for at most 11.
 
-The function that saves an edited list is also proved to save only text that the list's reader accepts.
+These hold for the command that practices:
+- A session gets every fact of the list that was read, that list's time limit, and the boxes that were read. A list is only accepted with two facts or more, and the boxes only start afresh if their file is missing.
+- The question that's handed to the line editor is the session's next one, and the answer is judged against that same fact.
+- The number that's judged is the one on the typed line, with its sign. Its time is measured from before the question was first asked until after that line was read.
+- The child is only told how an answer went once a durable save of its boxes has succeeded. No save in a session puts back older boxes, and a session with nothing due is saved too.
+- Short of an error, it only ends when the questions run out or the child gives no answer. Which keys stop it is only tested.
+
+These hold for the command that edits:
+- The list is only replaced by the text that came back from the editor, and only if the list's reader accepts it.
+- By the time the command ends by itself, each text that came back from the editor has been saved as the list or as a draft, or else is in the error's message. Printing that message is only tested. A kill or a power cut just after the editor exits can still lose the edit.
+- Going back to the editor starts from the parent's last text. Only this edit's own drafts are removed, and only once the list has been saved.
+
+Only practice saves the boxes, and only an edit saves the list. That doesn't cover what the parent's editor itself does.
 
 ## What's only tested
 
-- Reading the list and the typed answers, timing them, and what's printed.
-- Carrying the boxes and the last answer from one run to the next, including through crashes, power cuts, a full disk and two commands at once.
-- The exact intervals in the table, and that a session with no misses doesn't leave a family for the end.
-- Running the editor, and keeping a refused edit as a draft.
+- Which facts, time limit and mistakes are read from the list's text.
+- Showing the question and reading the line, at a terminal or through a pipe, and the wording of all that's printed.
+- That saved boxes read back the same, and last through kills, power cuts, a full disk and two commands at once. A simulated child plays run after run against a model of the spec, knowing only what's printed.
+- The exact intervals in the table, that each session has a new order, and that a session with no misses doesn't leave a family for the end.
+- Running the editor, saying where a draft is, and refusing an edit if the list changed meanwhile.
+- The status command, and the choice of folder.
