@@ -2,8 +2,8 @@
 import sim
 import tasks
 import server/scenarios {
-  HostProcess, becomes_true, power_loss, read_file, run_command, set_disk_fault, start_command,
-  wait, write_file,
+  HostProcess, becomes_true, move_clock, power_loss, read_file, run_command, set_disk_fault,
+  start_command, wait, write_file,
 }
 import extra/tui
 import ./main
@@ -249,6 +249,21 @@ test "the parent's time limit holds to the millisecond" with scenarios {
     wait(took)
     child.type_text("56\n")
     expect child.wait_for_exit(1s) == 0 and child.stdout().lines()[4] == expected
+  })
+}
+
+// While a computer sleeps, its date moves on, but its monotonic clock stands still.
+fn close_lid(length: Duration) { move_clock(length) }
+
+test "an answer that comes after the computer slept for an hour is slow" with scenarios {
+  scenarios.run(main.main, autostart: false, () => {
+    write_list(["7 × 8", "8 × 7"], 5s)
+    var child = Child.start()
+    for _ in 0..2 { _ = child.read_line() }
+    close_lid(1h)
+    child.process.type_text("56\n")
+    expect child.read_line() == "Right, but a little slow. It stays in box 1."
+    child.stop(:quit)
   })
 }
 
