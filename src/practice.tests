@@ -267,6 +267,48 @@ test "an answer that comes after the computer slept for an hour is slow" with sc
   })
 }
 
+// What may happen between a question and its answer.
+type Delay = think(Pause) | sleep(Pause) | slip
+type Pause = Int where 1 <= it <= 3  // in tens of seconds
+type Delays = List<Delay> where it.size <= 5
+
+test "an answer is fast just when it came in time, however that time was spent" (delays: Delays)
+    with scenarios {
+  scenarios.run(main.main, autostart: false, () => {
+    write_list(["7 × 8", "8 × 7"], 45s)
+    var child = Child.start(), passed = 0s
+    for _ in 0..2 { _ = child.read_line() }
+    for delay in delays {
+      match delay {
+        :think(pause) => wait(10s * pause)
+        :sleep(pause) => close_lid(10s * pause)
+        :slip => {
+          child.process.type_text("\n")
+          for _ in 0..2 { _ = child.read_line() }
+        }
+      }
+
+      if delay is :think(pause) | :sleep(pause) { passed += 10s * pause }
+    }
+
+    child.process.type_text("56\n")
+    verdict: Verdict = if passed <= 45s { :fast } else { :slow }
+    expect child.read_line() == expected_feedback("7 × 8", verdict, 1)
+    child.stop(:quit)
+  })
+}
+
+test "setting the date back buys no time" with scenarios {
+  scenarios.run(main.main, autostart: false, () => {
+    write_list(["7 × 8", "8 × 7"], 5s)
+    var child = Child.start()
+    for _ in 0..2 { _ = child.read_line() }
+    move_clock(-1h)
+    expect child.answer("7 × 8", :slow, 5s) == expected_feedback("7 × 8", :slow, 1)
+    child.stop(:quit)
+  })
+}
+
 fn screen_lines(child: HostProcess) -> List<Text> {
   var pane = tui.Pane.new(80, 24, 0)
   _ = pane.push(child.terminal_output().bytes)
