@@ -20,7 +20,7 @@
 - If that fact is all that's due in the next session, one resting fact is asked first, and counts as usual. It's the one that's due soonest, from another family if there is one.
 - A run counts as a session once it has an answer, or if nothing is due. A due fact that isn't answered stays due.
 - The rules about order go by the questions that were answered. One that the child stops at doesn't count.
-- The clock runs from when the question is shown until Enter, and an answer exactly at the limit is in time.
+- The clock runs from when the question is shown until Enter, even while the computer sleeps. An answer exactly at the limit is in time. Setting the date back buys no time, and setting it forward during a question counts as time gone by.
 - Input that isn't a whole number is no answer. The question stays, and its clock keeps running. A number with a minus sign is an answer, so -56 is a miss for 7 × 8.
 - Without a terminal, each question is printed as a line, and answers are read as lines.
 - Facts use + or × (also typed x, X or *), with whole numbers of up to nine digits. A fact that's listed twice counts once. Listing 7 × 8 doesn't add 8 × 7.

@@ -119,21 +119,28 @@ fn ask(fact: Fact) -> Answer? {
   }
 
   // Its time runs from before the question was first shown until after that line was read.
-  claim before read_line(_) { Clock.monotonic called }
-  claim after read_line(_) returned some(_) { Clock.monotonic called }
+  claim before read_line(_) { Clock.monotonic called and Clock.now called }
+  claim after read_line(_) returned some(_) { Clock.monotonic called and Clock.now called }
   claim if succeeds and result is some(answer) {
     Clock.monotonic.calls.size > 0
       and Clock.monotonic.calls[0].result is some(start)
       and last Clock.monotonic returned end
-      and answer.took == end - start
+      and Clock.now.calls.size > 0
+      and Clock.now.calls[0].result is some(start_date)
+      and last Clock.now returned end_date
+      and answer.took == max(end - start, end_date - start_date)
   }
 
   asked_at = Clock.monotonic()
+  asked_date = Clock.now()
   loop {
     invariant Clock.monotonic.calls.size > 0 and Clock.monotonic.calls[0].result == asked_at
+    invariant Clock.now.calls.size > 0 and Clock.now.calls[0].result == asked_date
 
     line = try read_line("{fact} =")
-    took = Clock.monotonic() - asked_at
+
+    // The monotonic clock stops while the computer sleeps, and the date can be set back.
+    took = max(Clock.monotonic() - asked_at, Clock.now() - asked_date)
     typed = unicode.trim(line)
     if is_whole_number(typed) { return Answer { number: typed.to_int(), took } }
     if typed.lower_ascii() is "q" | "quit" { return none }
