@@ -25,6 +25,14 @@ printf '#!/bin/sh\necho "9 x 9" >> "$1"\n' > editor
 VISUAL='sh editor' "$PROGRAM" --dir kid edit > out
 grep -qx 'Saved 3 facts, with a time limit of 500ms.' out
 
+# A refused edit is kept even if its messages are held up, as by Ctrl-S or a pager. Here they fill
+# a pipe, whose reader only looks for the draft.
+printf '#!/bin/sh\nseq 20000 >> "$1"\n' > editor
+{ VISUAL='sh editor' "$PROGRAM" --dir kid edit < /dev/null 2>&1 || true; } | {
+  for _ in $(seq 100); do [ -e kid/draft-1.txt ] && break; sleep 0.1; done
+  grep -qx 20000 kid/draft-1.txt
+}
+
 # A list far longer than any child's. Every answer is 0.
 {
   echo 'time limit: 60'
