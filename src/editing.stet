@@ -12,11 +12,20 @@ spec fn is_kept(typed: Str) -> Bool {
   Home.save_list(text: typed) returned _ or Home.save_draft(text: typed) returned _
 }
 
+spec fn is_all_kept() -> Bool {
+  after open_editor(_, _) returned typed { is_kept(typed) }
+}
+
 pub fn run(home: Home) {
   // Whatever the parent typed ends up in the list, in a draft, or else in the failure's message.
   claim after open_editor(_, _) returned typed {
     is_kept(typed) or (fails Problem { message } and message.ends_with(typed))
   }
+
+  // A print or a question can wait for ever, so none begins while their text is only in memory.
+  claim before Console.print(_) { is_all_kept() }
+  claim before io.print_error(_) { is_all_kept() }
+  claim before wants_to_try_again(_) { is_all_kept() }
 
   // Going back to the editor begins from what they typed, which is already in a draft.
   claim before open_editor(_, shown) {
