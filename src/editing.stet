@@ -53,8 +53,8 @@ pub fn run(home: Home) {
         io.Error(error) => error.unquoted()
       }
 
+      draft = keep_draft(home, text, reason)
       io.print_error("drill: {reason}")
-      draft = keep_draft(home, text)
       if e is not Mistakes(_) or not wants_to_try_again(draft) {
         fail Problem { message: "your edit isn't in use, and is kept in {draft}" }
       }
@@ -84,11 +84,11 @@ fn open_editor(home: Home, text: Str) -> Text {
   fail Problem { message }
 }
 
-fn keep_draft(home: Home, text: Str) -> Path {
+// `reason` is why the edit isn't the list, which the parent is told even if there's no draft.
+fn keep_draft(home: Home, text: Str, reason: Str) -> Path {
   home.save_draft(text) catch e {
-    fail Problem {
-      message: "a draft couldn't be kept ({e.unquoted()}), so here is your edit:\n{text}",
-    }
+    trouble = "{reason}\ndrill: a draft couldn't be kept ({e.unquoted()})"
+    fail Problem { message: "{trouble}, so here is your edit:\n{text}" }
   }
 }
 

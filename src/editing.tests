@@ -122,7 +122,10 @@ test "an edit during a session loses neither the edit nor an answer" with scenar
 }
 
 test "an edit that can't be kept on the disk is printed in full" with scenarios {
-  added = each("2+3 # good", "2+3 # bad\n9-2")
+  (added, reason) = each(
+    ("2+3 # good", "drill: kid/facts.txt: "),
+    ("2+3 # bad\n9-2", "drill: the list needs mending"),
+  )
   with_editor(() => {
     parent = start_command("ADD='{added}' --dir kid edit")
 
@@ -130,6 +133,7 @@ test "an edit that can't be kept on the disk is printed in full" with scenarios 
     wait(500ms)
     set_disk_fault(:full)
     expect parent.wait_for_exit(2s) == 1
+    expect parent.stderr().starts_with(reason)
     expect parent.stderr().ends_with("so here is your edit:\n{old_list}{added}\n")
     expect read_file("kid/facts.txt") == old_list and read_file("kid/draft-1.txt") is none
   })
