@@ -177,6 +177,20 @@ test "whichever disk call fails after the editor, the parent is shown where the 
   })
 }
 
+test "Ctrl-C just after the editor exits doesn't lose the edit" with scenarios {
+  with_editor(() => {
+    parent = start_command("ADD=2+3 --dir kid edit")
+    wait(500ms)
+
+    // The editor exits after a second, and the disk is still busy with the list 200 ms later.
+    set_disk_fault(:slow(500ms))
+    wait(700ms)
+    parent.signal(:int)
+    expect parent.wait_for_exit(5s) is not none
+    expect read_file("kid/facts.txt") == old_list + "2+3"
+  })
+}
+
 // Here the program may be killed, or its messages lost, so it can't always say where the edit is.
 test "whatever fails during an edit, the list works and what's said to be kept is" with scenarios {
   (added, is_good) = each(("2+3 ", true), ("9-2 ", false))
