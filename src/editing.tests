@@ -1,5 +1,6 @@
 // These tests run the real main on a simulated machine, with a stand-in for the parent's editor.
 import tasks
+import unix
 import server/scenarios {
   CommandResult, becomes_true, main_host, power_loss, read_file, run_command, set_disk_fault,
   start_command, wait, write_file,
@@ -188,6 +189,25 @@ test "Ctrl-C just after the editor exits doesn't lose the edit" with scenarios {
     parent.signal(:int)
     expect parent.wait_for_exit(5s) is not none
     expect read_file("kid/facts.txt") == old_list + "2+3"
+  })
+}
+
+test "whenever it's asked to stop, the edit is saved or the parent is shown where it is"
+    with scenarios {
+  (added, tenths) = (each("2+3 ", "9-2 "), each(0..12))
+  signal: unix.SignalKind = each(:int, :term, :hup, :quit)
+  typed = old_list + added
+  with_editor(() => {
+    parent = start_command("ADD='{added}' --dir kid edit")
+
+    // From here the editor has saved its file. It exits after 500 ms more.
+    wait(500ms)
+    set_disk_fault(:slow(200ms), optional: true)
+    wait(100ms * tenths)
+    if tenths == 11 { expect parent.exit_code() is not none }  // So every moment has had its turn.
+    parent.signal(signal)
+    expect parent.wait_for_exit(5s) is not none
+    expect read_file("kid/facts.txt") == typed or leads_to(parent.stderr(), typed)
   })
 }
 
