@@ -46,7 +46,9 @@ pub fn run(home: Home) {
   var drafts = List<Path>()
   loop {
     text = open_editor(home, text)
-    list = home.save_list(original, text) catch e {
+
+    // The text is saved even if a signal has canceled the edit, here and in keep_draft.
+    list = as_cleanup(() => home.save_list(original, text)) catch e {
       reason = match e {
         Mistakes(mistakes) => "the list needs mending:\n{mistakes}"
         io.Error { reason: :changed, .. } => "the list was changed while you were editing it"
@@ -86,7 +88,7 @@ fn open_editor(home: Home, text: Str) -> Text {
 
 // `reason` is why the edit isn't the list, which the parent is told even if there's no draft.
 fn keep_draft(home: Home, text: Str, reason: Str) -> Path {
-  home.save_draft(text) catch e {
+  as_cleanup(() => home.save_draft(text)) catch e {
     trouble = "{reason}\ndrill: a draft couldn't be kept ({e.unquoted()})"
     fail Problem { message: "{trouble}, so here is your edit:\n{text}" }
   }

@@ -5,6 +5,7 @@ import cli
 import io
 import screen_io
 import settings
+import sockets
 import system
 import user
 import ./editing
@@ -43,11 +44,17 @@ type Command =
 Options is cli.Cli { dir as "--dir FOLDER", command as "COMMAND" }
 Command is cli.Cli { edit_list as "edit" }
 
+// A signal cancels the edit instead of ending the program, so that the parent's text is kept first.
+fn run_edit(folder: Home) {
+  (_, received) = sockets.until_signal([:int, :term, :hup, :quit], 5s, () => editing.run(folder))
+  if received is some(signal) { Signals.exit_with_signal(signal) }
+}
+
 fn run(options: Options) {
   folder = home.open(options.dir?.path())
   match options.command else :practice {
     :practice => practice.run(folder)
-    :edit_list => editing.run(folder)
+    :edit_list => run_edit(folder)
     :status => Console.print(status.report(folder.load_list(), folder.load_progress()))
   }
 }
