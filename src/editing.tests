@@ -2,8 +2,8 @@
 import tasks
 import unix
 import server/scenarios {
-  CommandResult, becomes_true, main_host, power_loss, read_file, run_command, set_disk_fault,
-  start_command, wait, write_file,
+  CommandResult, HostProcess, becomes_true, main_host, power_loss, read_file, run_command,
+  set_disk_fault, start_command, wait, write_file,
 }
 import ./main
 
@@ -63,15 +63,30 @@ test "each edit with a mistake gets its own draft, and the list stays" with scen
   })
 }
 
+fn wait_for_offer(parent: HostProcess, draft: Str) {
+  expect becomes_true(2s, () => parent.terminal_output().contains("{draft}. Edit it again?"))
+}
+
 test "at a terminal the parent can go back to their edit and mend it" with scenarios {
   with_editor(() => {
     parent = start_command("ADD=2+3,oops --dir kid edit", has_terminal: true)
-    expect becomes_true(2s, () => parent.terminal_output().contains("draft-1.txt. Edit it again?"))
+    wait_for_offer(parent, "draft-1.txt")
     expect read_file("kid/draft-1.txt") == old_list + "2+3,oops"
     parent.type_text("y\r")
     expect parent.wait_for_exit(2s) == 0
     expect read_file("kid/facts.txt") == old_list + "2+3,"
     expect read_file("kid/draft-1.txt") is none
+  })
+}
+
+test "a draft that the parent has added to isn't removed" with scenarios {
+  with_editor(() => {
+    parent = start_command("ADD=oops --dir kid edit", has_terminal: true)
+    wait_for_offer(parent, "draft-1.txt")
+    write_file("kid/draft-1.txt", old_list + "12 x 12")
+    parent.type_text("y\r")
+    expect parent.wait_for_exit(2s) == 0
+    expect read_file("kid/draft-1.txt") == old_list + "12 x 12"
   })
 }
 
@@ -230,9 +245,9 @@ test "whatever fails during an edit, the list works and what's said to be kept i
 test "a parent who stops mending keeps every draft" with scenarios {
   with_editor(() => {
     parent = start_command("ADD=9-2, --dir kid edit", has_terminal: true)
-    expect becomes_true(2s, () => parent.terminal_output().contains("draft-1.txt. Edit it again?"))
+    wait_for_offer(parent, "draft-1.txt")
     parent.type_text("\r")
-    expect becomes_true(2s, () => parent.terminal_output().contains("draft-2.txt. Edit it again?"))
+    wait_for_offer(parent, "draft-2.txt")
     parent.type_text(each("n\r", "\u{3}", "\u{4}"))
     expect parent.wait_for_exit(2s) == 1
     expect read_file("kid/facts.txt") == old_list
