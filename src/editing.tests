@@ -2,8 +2,8 @@
 import tasks
 import unix
 import server/scenarios {
-  CommandResult, HostProcess, becomes_true, main_host, power_loss, read_file, run_command,
-  set_disk_fault, start_command, wait, write_file,
+  CommandResult, HostProcess, becomes_true, main_host, power_loss, read_file, remove_file,
+  run_command, set_disk_fault, start_command, wait, write_file,
 }
 import ./main
 
@@ -87,6 +87,31 @@ test "a draft that the parent has added to isn't removed" with scenarios {
     parent.type_text("y\r")
     expect parent.wait_for_exit(2s) == 0
     expect read_file("kid/draft-1.txt") == old_list + "12 x 12"
+  })
+}
+
+// What may happen to a draft while its edit is still going on.
+type Meanwhile = nothing | rewritten | removed | name_reused
+
+test "a saved edit removes the text that it kept, and no other" with scenarios {
+  meanwhile = each(Meanwhile.all)
+  with_editor(() => {
+    parent = start_command("ADD=2+3,oops --dir kid edit", has_terminal: true)
+    wait_for_offer(parent, "draft-1.txt")
+    match meanwhile {
+      :nothing => {}
+      :rewritten => write_file("kid/draft-1.txt", old_list + "2+3,4+56")  // The size is the same.
+      :removed => remove_file("kid/draft-1.txt")
+      :name_reused => {
+        remove_file("kid/draft-1.txt")
+        expect run_command("ADD=9-2 --dir kid edit").stderr.contains("kept in kid/draft-1.txt")
+      }
+    }
+
+    left = if meanwhile is :nothing { none } else { read_file("kid/draft-1.txt") }
+    parent.type_text("y\r")
+    expect parent.wait_for_exit(2s) == 0 and read_file("kid/facts.txt") == old_list + "2+3,"
+    expect read_file("kid/draft-1.txt") == left
   })
 }
 
