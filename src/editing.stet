@@ -5,7 +5,7 @@ import terminal
 import user
 import extra/prompt
 import ./fact_list { Mistakes }
-import ./home { Home, Problem }
+import ./home { Home, Problem, remove_draft }
 
 // Whether the text has been saved, as the list or as a draft.
 spec fn is_kept(typed: Str) -> Bool {
@@ -35,15 +35,16 @@ pub fn run(home: Home) {
 
   // Only their own text is saved, and no draft goes until it has been.
   claim before Home.save_list(_, _, saved) { last open_editor returned typed and typed == saved }
-  claim before io.remove(removed, _) {
-    Home.save_list returned _ and any Home.save_draft(_, _) returned path { path == removed }
+  claim before remove_draft(removed, expected) {
+    Home.save_list returned _
+      and any Home.save_draft(_, kept) returned path { path == removed and kept == expected }
   }
 
   original = home.snapshot_list()
   var text = if original.bytes is some(bytes) { bytes.utf8_lossy() } else { fact_list.starter }
 
   // The editor's own file is gone once it exits, so each refused edit is kept until one is saved.
-  var drafts = List<Path>()
+  var drafts = List<(Path, Text)>()
   loop {
     text = open_editor(home, text)
 
@@ -61,12 +62,12 @@ pub fn run(home: Home) {
         fail Problem { message: "your edit isn't in use, and is kept in {draft}" }
       }
 
-      drafts.push(draft)
+      drafts.push((draft, text))
       continue
     }
 
     Console.print("Saved {list.facts.size} facts, with a time limit of {list.time_limit}.")
-    for draft in drafts { io.remove(draft) }
+    for (draft, kept) in drafts { as_cleanup(() => remove_draft(draft, kept)) }
     return
   }
 }

@@ -77,6 +77,17 @@ pub fn Home.save_draft(self, text: Str) -> Path {
   }
 }
 
+// Removes a draft, unless it's gone or no longer holds the text that was saved in it.
+pub fn remove_draft(path: Path, text: Str) {
+  claim never uses files except [Snapshot.remove_if_unchanged]
+  claim before Snapshot.remove_if_unchanged(expected, removed) {
+    removed == path and expected.bytes is some(bytes) and bytes == text.bytes
+  }
+
+  saved = Snapshot { bytes: copy text.bytes }
+  saved.remove_if_unchanged(path) catch io.Error { reason: :changed, .. } {}
+}
+
 // A damaged file is refused, since starting afresh would overwrite it.
 pub fn Home.load_progress(self) -> Progress {
   // Only a missing file means a fresh start.

@@ -21,14 +21,14 @@ claim never uses files except [
   Home.save_progress,
   Home.save_list,
   Home.save_draft,
+  home.remove_draft,
   user.any_editor,
-  io.remove,
 ]
 
 // So only practice changes the boxes, and only an edit changes the list.
 claim never uses Home.save_progress except [practice.run]
 claim never uses Home.save_list except [editing.run]
-claim never uses io.remove except [editing.run]
+claim never uses home.remove_draft except [editing.run]
 
 // Drills addition and multiplication facts in five Leitner boxes.
 data Options {
