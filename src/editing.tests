@@ -39,6 +39,18 @@ test "a good edit is saved just as it was typed" with scenarios {
   })
 }
 
+fn unchanged_notice(folder: Str) -> Text {
+  "Nothing was changed.\nIf your editor is still open, what you type there won't be used. "
+    + "Choose one that waits, such as \"code --wait\", or edit {folder}/facts.txt directly.\n"
+}
+
+test "an editor that hands the text straight back isn't told that it was saved" with scenarios {
+  with_editor(() => {
+    expect run_command("--dir kid edit") == CommandResult { stdout: unchanged_notice("kid") }
+    expect read_file("kid/facts.txt") == old_list
+  })
+}
+
 test "the first edit begins with the starter list" with scenarios {
   with_editor(() => {
     expect run_command("--dir new edit").exit_code == 0
