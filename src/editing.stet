@@ -1,4 +1,5 @@
 // Lets the parent change the fact list and the time limit in their own editor.
+import file_changes { Snapshot }
 import io
 import screen_io
 import terminal
@@ -27,6 +28,17 @@ pub fn run(home: Home) {
   claim before io.print_error(_) { is_all_kept() }
   claim before wants_to_try_again(_) { is_all_kept() }
 
+  // They're only told "Saved" if their text isn't what they were first given, and is now the list.
+  claim before Console.print(line) {
+    if line.starts_with("Saved") {
+      last open_editor returned typed
+        and not first_text returned typed
+        and Home.save_list(text: typed) returned _
+    }
+  }
+
+  claim before open_editor(_, shown) { open_editor called or first_text returned shown }
+
   // Going back to the editor begins from what they typed, which is already in a draft.
   claim before open_editor(_, shown) {
     not open_editor called
@@ -41,7 +53,7 @@ pub fn run(home: Home) {
   }
 
   original = home.snapshot_list()
-  var text = if original.bytes is some(bytes) { bytes.utf8_lossy() } else { fact_list.starter }
+  var text = first_text(original)
 
   // The editor's own file is gone once it exits, so each refused edit is kept until one is saved.
   var drafts = List<(Path, Text)>()
@@ -70,6 +82,10 @@ pub fn run(home: Home) {
     for (draft, kept) in drafts { as_cleanup(() => remove_draft(draft, kept)) }
     return
   }
+}
+
+fn first_text(list: Snapshot) -> Text {
+  if list.bytes is some(bytes) { bytes.utf8_lossy() } else { fact_list.starter }
 }
 
 fn open_editor(home: Home, text: Str) -> Text {

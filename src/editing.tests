@@ -58,6 +58,24 @@ test "the first edit begins with the starter list" with scenarios {
   })
 }
 
+test "only an edit that ends unlike it began is told that it was saved" with scenarios {
+  (folder, given) = each(("kid", old_list), ("new", fact_list.starter))
+  (change, is_second_try) = (each("", " ", "# a comment", "7x8"), each(false, true))
+  with_editor(() => {
+    mistake = if is_second_try { "oops" } else { "" }
+    parent = start_command("ADD='{change}{mistake}' --dir {folder} edit", has_terminal: true)
+    if is_second_try {
+      wait(2s)
+      parent.type_text("y\r")
+    }
+
+    expect parent.wait_for_exit(2s) == 0 and read_file("{folder}/facts.txt") == given + change
+    shown = parent.terminal_output().replace("\r", "")
+    expect shown.contains("Saved") == (change != "")
+    expect shown.contains(unchanged_notice(folder)) == (change == "")
+  })
+}
+
 test "each edit with a mistake gets its own draft, and the list stays" with scenarios {
   with_editor(() => {
     run = run_command("ADD=oops --dir kid edit")
@@ -132,6 +150,15 @@ test "a list that's already broken can be mended" with scenarios {
     write_file("kid/facts.txt", old_list + "oops")
     expect run_command("--dir kid edit").exit_code == 0
     expect read_file("kid/facts.txt") == old_list
+  })
+}
+
+test "a broken list that comes back unchanged is still refused" with scenarios {
+  with_editor(() => {
+    write_file("kid/facts.txt", old_list + "9-2")
+    run = run_command("--dir kid edit")
+    expect run.exit_code == 1 and run.stdout == ""
+    expect run.stderr.starts_with("drill: the list needs mending")
   })
 }
 
