@@ -15,7 +15,7 @@ Build it with `stet build -o tmp/drill`, and put that file on your PATH.
     drill status       # shows which box each fact is in
     drill --dir sam    # any command can use another folder, such as one for each child
 
-The editor has to wait until you close the file, so use `code --wait` and not plain `code`. It should save as UTF-8.
+The editor has to wait until you close the file, so use `code --wait` and not plain `code`, which gets "Nothing was changed." It should save as UTF-8.
 
 The list looks like this. Until you save one, a starter list of 14 facts is used.
 
@@ -44,6 +44,7 @@ These hold for the command that practices:
 
 These hold for the command that edits:
 - The list is only replaced by the text that came back from the editor, and only if the list's reader accepts it.
+- The parent is only told "Saved" if the text that came back differs from what they were first given, and has been saved as the list. That they're told "Nothing was changed." otherwise is only tested.
 - By the time the command ends by itself, each text that came back from the editor has been saved as the list or as a draft, or else is in the error's message. Printing that message is only tested.
 - The text is saved before the parent is told how the edit went, or asked to edit it again, unless no save works. `kill -9` or a power cut just after the editor exits can still lose the edit.
 - Going back to the editor starts from the parent's last text. A draft is only removed once the list has been saved, and only if it still holds the text that this edit put there.

@@ -53,7 +53,8 @@ pub fn run(home: Home) {
   }
 
   original = home.snapshot_list()
-  var text = first_text(original)
+  given = first_text(original)
+  var text = given
 
   // The editor's own file is gone once it exits, so each refused edit is kept until one is saved.
   var drafts = List<(Path, Text)>()
@@ -78,7 +79,17 @@ pub fn run(home: Home) {
       continue
     }
 
-    Console.print("Saved {list.facts.size} facts, with a time limit of {list.time_limit}.")
+    // An editor that doesn't wait hands the text straight back.
+    if text == given {
+      Console.print("Nothing was changed.")
+      Console.print(
+        "If your editor is still open, what you type there won't be used. "
+          + "Choose one that waits, such as \"code --wait\", or edit {home.list_path()} directly."
+      )
+    } else {
+      Console.print("Saved {list.facts.size} facts, with a time limit of {list.time_limit}.")
+    }
+
     for (draft, kept) in drafts { as_cleanup(() => remove_draft(draft, kept)) }
     return
   }

@@ -63,7 +63,7 @@ test "only an edit that ends unlike it began is told that it was saved" with sce
   (change, is_second_try) = (each("", " ", "# a comment", "7x8"), each(false, true))
   with_editor(() => {
     mistake = if is_second_try { "oops" } else { "" }
-    parent = start_command("ADD='{change}{mistake}' --dir {folder} edit", has_terminal: true)
+    parent = start_command("ADD='{mistake}{change}' --dir {folder} edit", has_terminal: true)
     if is_second_try {
       wait(2s)
       parent.type_text("y\r")

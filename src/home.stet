@@ -22,7 +22,7 @@ pub fn open(chosen: Path?) -> Home {
   Home { folder }
 }
 
-fn Home.list_path(self) -> Path { "{@folder}/facts.txt" }
+pub fn Home.list_path(self) -> Path { "{@folder}/facts.txt" }
 
 fn Home.progress_path(self) -> Path { "{@folder}/progress.json" }
 
