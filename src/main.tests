@@ -97,6 +97,36 @@ test "with no list yet, the starter list is practiced" with scenarios {
   })
 }
 
+fn no_folder(typed: Str) -> CommandResult {
+  advice = "To start a new child there, run: drill --dir {typed} edit"
+  CommandResult { exit_code: 1, stderr: "drill: there's no folder {typed}. {advice}\n" }
+}
+
+test "a misspelled folder is refused, and the child's work is as it was" with scenarios {
+  with_list(one_family, () => {
+    write_file("sam/facts.txt", "time limit: 6 seconds\n7 x 8, 3 + 4\n")
+    write_file("sam/progress.json", `{"cards": {"7 × 8": {"box": 2}, "3 + 4": {"box": 5}}}`)
+    expect run_command("--dir sma status") == no_folder("sma")
+    expect run_command("--dir sma", input: "56\n") == no_folder("sma")
+    expect run_command("--dir sma status") == no_folder("sma")
+
+    expect run_command("--dir sam", input: "56\n").stdout.lines() == [
+      "1 fact to practice. Try to answer each within 6s. Type q to stop.",
+      "7 × 8 = ?",
+      "Right! Up to box 3.",
+      "1 right and fast, 0 right but slow, 0 missed. All done!",
+    ]
+    expect run_command("--dir sam status").stdout.lines() == [
+      "Box 1 (every session): empty",
+      "Box 2 (every session): empty",
+      "Box 3 (every 3 sessions): 7 × 8",
+      "Box 4 (every 6 sessions): empty",
+      "Box 5 (every 12 sessions): 3 + 4",
+      "Due next session: 0 of 2. Time limit: 6s.",
+    ]
+  })
+}
+
 test "a bad list or damaged progress stops the session, and is left alone" with scenarios {
   with_list("time limit: 5\n7 x", () => {
     mistake = "  line 2: \"7 x\" isn't a fact such as 7 x 8 or 3 + 4\n"
