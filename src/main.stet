@@ -25,6 +25,8 @@ claim never uses files except [
   user.any_editor,
 ]
 
+claim never uses io.make_folders except [run]
+
 // So only practice changes the boxes, and only an edit changes the list.
 claim never uses Home.save_progress except [practice.run]
 claim never uses Home.save_list except [editing.run]
@@ -51,6 +53,9 @@ fn run_edit(folder: Home) {
 }
 
 fn run(options: Options) {
+  // Only an edit makes a folder that the parent named.
+  claim before io.make_folders(_, _) { options.dir is none or options.command is some(:edit_list) }
+
   folder = home.open(options.dir?.path())
   match options.command else :practice {
     :practice => practice.run(folder)

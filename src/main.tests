@@ -1,6 +1,6 @@
 // These tests run the real main on a simulated machine.
 import server/scenarios {
-  CommandResult, HostProcess, becomes_true, check_all_or_nothing, power_loss, read_file,
+  CommandResult, HostProcess, becomes_true, check_all_or_nothing, main_host, power_loss, read_file,
   run_command, set_disk_fault, start_command, wait, write_file,
 }
 
@@ -124,6 +124,21 @@ test "a misspelled folder is refused, and the child's work is as it was" with sc
       "Box 5 (every 12 sessions): 3 + 4",
       "Due next session: 0 of 2. Time limit: 6s.",
     ]
+  })
+}
+
+fn all_names() -> (List<Text>, List<Text>) {
+  main_host().edit_disk(disk => (disk.folders.keys(), disk.files.keys()))
+}
+
+test "practice and status make nothing for any folder that's missing" with scenarios {
+  typed = each("sma", "./sma", "sma/", "kids/sam", "new/kids/sam", "/home/kid/sam", "sma/../kids")
+  command = each("", "practice", "status")
+  with_list(one_family, () => {
+    write_file("kids/ann/facts.txt", one_family)
+    before = all_names()
+    expect run_command("--dir {typed} {command}", input: "56\n") == no_folder(typed)
+    expect all_names() == before
   })
 }
 
