@@ -10,7 +10,6 @@
 - **Is "1,000" an answer?** Taken as no. The child is asked for a number again, and the clock keeps running.
 - **Must an edit survive `kill -9`, a power cut, or a failing disk with nowhere to print?** Taken as no, in the moment between the editor's exit and the save. `user` removes the editor's file first, so closing that gap means running the editor without it.
 - **Must an edit keep text that isn't UTF-8?** Taken as no. `user` turns each such byte into U+FFFD, which is a mistake in a fact, but is saved without a word in a comment.
-- **Should a folder that's missing be an error?** Taken as no. So a misspelled `--dir` starts a new child on the starter list, even for `status`.
 - **May two children share a list through a link?** Taken as no. A link that leads out of the folder is refused, with a message about the program's limits.
 
 ## Rules that must always hold
@@ -22,6 +21,7 @@
 6. Once I've been told how an answer went, it's kept, whether I quit, the power fails or the list is edited.
 7. A mistake in my edit never replaces the working list, and never costs me what I typed.
 8. I'm only told "Saved" when the text that came back from my editor differs from what I was first given, and is now the list.
+9. Practice and status never make a folder that I named.
 
 ## Other rules that a user would notice
 - A session asks all the due facts, in a new random order. A missed fact goes to the back, and comes round until it's right. That retry moves it like any other answer.
@@ -37,5 +37,6 @@
 - An edit is refused if it has mistakes, or if the list changed meanwhile. It's then kept as draft-N.txt beside the list, or printed in full if that can't be saved. At a terminal, the parent can go straight back to mend mistakes. Once the list is saved, that edit's drafts are removed, unless they've been changed since.
 - An accepted edit that's exactly the text first put in the editor, even after going back to mend it, gets "Nothing was changed." and advice on editors that don't wait, with exit code 0. It's saved like any other, so the starter list becomes facts.txt if there was none.
 - If the editor fails, or drill is told to stop while it's open, the list stays, and the parent is told which file holds what they saved. After the editor exits, Ctrl-C or another request to stop waits for the save, for up to 5 seconds or until a second Ctrl-C.
+- If the folder that `--dir` names is missing, practice and status say how to start a new child there, on standard error, and exit with 1. A folder with no list gets the starter list. Without `--dir`, any command makes the usual folder.
 - A session uses the list as it was when the session began. A second session in the same folder is refused.
 - A bad list, damaged progress or a failed save stops the command with exit code 1, and a bad command line with 2. Damaged progress is never overwritten.

@@ -15,6 +15,8 @@ Build it with `stet build -o tmp/drill`, and put that file on your PATH.
     drill status       # shows which box each fact is in
     drill --dir sam    # any command can use another folder, such as one for each child
 
+To start a new child, run `drill --dir sam edit`, which makes the folder. Practice and status refuse a `--dir` that doesn't exist.
+
 The editor has to wait until you close the file, so use `code --wait` and not plain `code`, which gets "Nothing was changed." It should save as UTF-8.
 
 The list looks like this. Until you save one, a starter list of 14 facts is used.
@@ -49,7 +51,7 @@ These hold for the command that edits:
 - The text is saved before the parent is told how the edit went, or asked to edit it again, unless no save works. `kill -9` or a power cut just after the editor exits can still lose the edit.
 - Going back to the editor starts from the parent's last text. A draft is only removed once the list has been saved, and only if it still holds the text that this edit put there.
 
-Only practice saves the boxes, and only an edit saves the list. That doesn't cover what the parent's editor itself does.
+Only practice saves the boxes, and only an edit saves the list or makes a folder that `--dir` names. That doesn't cover what the parent's editor itself does.
 
 ## What's only tested
 
@@ -59,4 +61,4 @@ Only practice saves the boxes, and only an edit saves the list. That doesn't cov
 - The exact intervals in the table, that each session has a new order, and that time counts while the computer sleeps.
 - That a session with no misses doesn't leave a family for the end, unless only two or three facts are due (see NOTES.md).
 - Running the editor, saying where a draft is, keeping an edit through Ctrl-C or a closed window, and refusing an edit if the list changed meanwhile.
-- The status command, and the choice of folder.
+- The status command, the choice of folder, and refusing one that's missing.

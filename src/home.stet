@@ -12,13 +12,27 @@ pub data Problem { message: Text }
 pub type Home { pub readonly folder: Path }
 
 // Opens the chosen folder or else the usual one, and makes it if it's missing.
-pub fn open(chosen: Path?) -> Home {
+pub fn open_or_make(chosen: Path?) -> Home {
   folder = chosen
     else settings.path("XDG_DATA_HOME/drill")
     else settings.path("LOCALAPPDATA/drill")
     else settings.path("HOME/.local/share/drill")
     else fail Problem { message: "HOME isn't set, so name a folder with --dir" }
   io.make_folders(folder)
+  Home { folder }
+}
+
+// A missing folder is more likely a slip of the parent's than a new child.
+pub fn open_existing(folder: Path) -> Home {
+  found = io.stat(folder) else {
+    advice = "To start a new child there, run: drill --dir {folder} edit"
+    fail Problem { message: "there's no folder {folder}. {advice}" }
+  }
+
+  if found.kind is not :folder { fail io.error(folder, :not_folder) }
+
+  // If the folder has only just been made, a power cut could take it and the answers in it.
+  io.sync_parent(folder)
   Home { folder }
 }
 

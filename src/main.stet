@@ -17,6 +17,7 @@ import ./status
 claim never uses files except [
   files.read,
   io.make_folders,
+  io.sync_parent,
   Home.lock_progress,
   Home.save_progress,
   Home.save_list,
@@ -56,8 +57,14 @@ fn run(options: Options) {
   // Only an edit makes a folder that the parent named.
   claim before io.make_folders(_, _) { options.dir is none or options.command is some(:edit_list) }
 
-  folder = home.open(options.dir?.path())
-  match options.command else :practice {
+  command = options.command else :practice
+  folder = if options.dir is some(named) and command is not :edit_list {
+    home.open_existing(named.path())
+  } else {
+    home.open_or_make(options.dir?.path())
+  }
+
+  match command {
     :practice => practice.run(folder)
     :edit_list => run_edit(folder)
     :status => Console.print(status.report(folder.load_list(), folder.load_progress()))

@@ -93,7 +93,18 @@ test "sessions with nothing due still bring resting facts back" with scenarios {
 
 test "with no list yet, the starter list is practiced" with scenarios {
   with_list(one_family, () => {
-    expect run_command("--dir new").stdout.starts_with("14 facts")
+    write_file("ann/note.txt", "Ann's folder\n")
+    folder = each("--dir ann", "HOME=/home/new")
+    expect run_command("{folder} status").stdout.lines() == [
+      "Box 1 (every session): 3 + 4, 4 + 3, 5 + 8, 8 + 5, 6 + 7, 7 + 6, 9 + 9, "
+        + "2 × 6, 6 × 2, 3 × 4, 4 × 3, 7 × 8, 8 × 7, 5 × 5",
+      "Box 2 (every session): empty",
+      "Box 3 (every 3 sessions): empty",
+      "Box 4 (every 6 sessions): empty",
+      "Box 5 (every 12 sessions): empty",
+      "Due next session: 14 of 14. Time limit: 6s.",
+    ]
+    expect run_command(folder).stdout.starts_with("14 facts")
   })
 }
 
@@ -139,6 +150,13 @@ test "practice and status make nothing for any folder that's missing" with scena
     before = all_names()
     expect run_command("--dir {typed} {command}", input: "56\n") == no_folder(typed)
     expect all_names() == before
+  })
+}
+
+test "a file isn't taken for a folder" with scenarios {
+  with_list(one_family, () => {
+    expect run_command("--dir {list_file} {each("practice", "status")}")
+      == CommandResult { exit_code: 1, stderr: "drill: {list_file}: it isn't a folder\n" }
   })
 }
 
@@ -217,6 +235,17 @@ test "an answer that the child was told about survives a power cut" with scenari
   })
 }
 
+test "an answer survives a power cut in a folder that the parent has only just made"
+    with scenarios {
+  losses = each(0..10)
+  with_list(one_family, () => {
+    main_host().run_function(() => io.make_folders("sam", durable: false))
+    expect run_command("--dir sam", input: "1\n").exit_code == 0
+    main_host().edit_disk(disk => disk.restart(losses))
+    expect read_file("sam/progress.json") is not none
+  })
+}
+
 test "whatever fails during a save, the boxes are the old ones or the new" with scenarios {
   with_list(one_family, () => {
     // This leaves one fact due, so the session that's interrupted saves just once.
@@ -267,6 +296,7 @@ test "the folder comes from --dir, XDG_DATA_HOME or HOME, in that order" with sc
   )
 
   with_list(one_family, () => {
+    write_file("sam/note.txt", "")
     expect run_command(command, input: "1\n").exit_code == 0
     expect read_file("{folder}/progress.json") is not none and read_file(progress_file) is none
   })
