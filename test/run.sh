@@ -33,6 +33,18 @@ printf '#!/bin/sh\nseq 20000 >> "$1"\n' > editor
   grep -qx 20000 kid/draft-1.txt
 }
 
+# A list that's linked from another child's folder. The runtime, which enforces the program's
+# limits, must have nothing to add to the message.
+mkdir ann
+ln -s ../kid/facts.txt ann/facts.txt
+echo 'drill: ann/facts.txt is a link that leads out of its folder. Put a copy of the file there instead.' > expected
+for command in practice status edit; do
+  code=0
+  VISUAL=true "$PROGRAM" --dir ann "$command" < /dev/null > out 2>&1 || code=$?
+  [ "$code" = 1 ]
+  diff expected out
+done
+
 # A list far longer than any child's. Every answer is 0.
 {
   echo 'time limit: 60'
