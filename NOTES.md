@@ -10,7 +10,6 @@
 - **Is "1,000" an answer?** Taken as no. The child is asked for a number again, and the clock keeps running.
 - **Must an edit survive `kill -9`, a power cut, or a failing disk with nowhere to print?** Taken as no, in the moment between the editor's exit and the save. `user` removes the editor's file first, so closing that gap means running the editor without it.
 - **Must an edit keep text that isn't UTF-8?** Taken as no. `user` turns each such byte into U+FFFD, which is a mistake in a fact, but is saved without a word in a comment.
-- **May two children share a list through a link?** Taken as no. A link that leads out of the folder is refused, with a message about the program's limits.
 
 ## Rules that must always hold
 1. A fact moves up, by one box, only when I answer it right and in time. A right but slow answer leaves it where it is, and a wrong one sends it to box 1.
@@ -38,5 +37,7 @@
 - An accepted edit that's exactly the text first put in the editor, even after going back to mend it, gets "Nothing was changed." and advice on editors that don't wait, with exit code 0. It's saved like any other, so the starter list becomes facts.txt if there was none.
 - If the editor fails, or drill is told to stop while it's open, the list stays, and the parent is told which file holds what they saved. After the editor exits, Ctrl-C or another request to stop waits for the save, for up to 5 seconds or until a second Ctrl-C.
 - If the folder that `--dir` names is missing, practice and status say how to start a new child there, on standard error, and exit with 1. A folder with no list gets the starter list. Without `--dir`, any command makes the usual folder.
+- A link that leads out of the folder is refused, with exit code 1, whenever a command is about to read or save that file. An edit doesn't need progress.json, and is kept as a draft if the list became such a link meanwhile.
+- Links outside the folder can't be looked at. So a link is tried if it ends like a file that's in the folder, and has a full path or the folder's name in it. If that one does lead out, it gets a line about the program's limits before the refusal. A link that only comes back through another name for the folder is refused until its file exists.
 - A session uses the list as it was when the session began. A second session in the same folder is refused.
 - A bad list, damaged progress or a failed save stops the command with exit code 1, and a bad command line with 2. Damaged progress is never overwritten.

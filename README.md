@@ -28,6 +28,8 @@ The list looks like this. Until you save one, a starter list of 14 facts is used
 
 The list is facts.txt, which you can also edit directly, and the boxes are in progress.json. Both are in ~/.local/share/drill, unless $XDG_DATA_HOME or else $LOCALAPPDATA is set, in which case they're in the folder drill there.
 
+The folder may be a symbolic link, and either file may be a link to another file inside it. A link that leads out of the folder is refused, so to give two children the same list, copy it.
+
 ## What's proved
 
 These hold for the code that runs a session, whatever the list, the saved boxes and the answers:
@@ -62,3 +64,4 @@ Only practice saves the boxes, and only an edit saves the list or makes a folder
 - That a session with no misses doesn't leave a family for the end, unless only two or three facts are due (see NOTES.md).
 - Running the editor, saying where a draft is, keeping an edit through Ctrl-C or a closed window, and refusing an edit if the list changed meanwhile.
 - The status command, the choice of folder, and refusing one that's missing.
+- Telling which links lead out of the folder.

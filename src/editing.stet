@@ -67,6 +67,7 @@ pub fn run(home: Home) {
         Mistakes(mistakes) => "the list needs mending:\n{mistakes}"
         io.Error { reason: :changed, .. } => "the list was changed while you were editing it"
         io.Error(error) => error.unquoted()
+        Problem(problem) => problem.message
       }
 
       draft = keep_draft(home, text, reason)

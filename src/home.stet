@@ -4,6 +4,7 @@ import io
 import json
 import settings
 import ./fact_list { FactList }
+import ./links
 import ./progress { Progress }
 
 // Something that stops a command, in words for the parent. It may have several lines.
@@ -40,6 +41,15 @@ pub fn Home.list_path(self) -> Path { "{@folder}/facts.txt" }
 
 fn Home.progress_path(self) -> Path { "{@folder}/progress.json" }
 
+fn Home.refuse_link_out(self, path: Path) {
+  claim never uses files except [files.read]
+
+  if links.leads_out(@folder, path) {
+    advice = "Put a copy of the file there instead."
+    fail Problem { message: "{path} is a link that leads out of its folder. {advice}" }
+  }
+}
+
 // Returns the parent's list, or the starter list if there's none yet.
 pub fn Home.load_list(self) -> FactList {
   claim before io.read_text(path, _) { path == @list_path() }
@@ -51,18 +61,22 @@ pub fn Home.load_list(self) -> FactList {
     last fact_list.parse returned parsed and identical(parsed, result)
   }
 
+  @refuse_link_out(@list_path())
   text = io.read_text(@list_path()) catch io.Error { reason: :missing, .. } { fact_list.starter }
   fact_list.parse(text) catch mistakes {
     fail Problem { message: "{@list_path()} needs mending:\n{mistakes}" }
   }
 }
 
-pub fn Home.snapshot_list(self) -> Snapshot { file_changes.snapshot(@list_path()) }
+pub fn Home.snapshot_list(self) -> Snapshot {
+  @refuse_link_out(@list_path())
+  file_changes.snapshot(@list_path())
+}
 
 // Replaces the list, unless the text has mistakes or someone has changed the list since it was
 // read.
 pub fn Home.save_list(self, original: Snapshot, text: Str) -> FactList {
-  claim never uses files except [Snapshot.replace_if_unchanged]
+  claim never uses files except [Home.refuse_link_out, Snapshot.replace_if_unchanged]
   claim before Snapshot.replace_if_unchanged(_, path, _, _) { path == @list_path() }
   claim before Snapshot.replace_if_unchanged(_, _, data, _) {
     fact_list.parse(text) returned _ and data == text.bytes
@@ -71,6 +85,7 @@ pub fn Home.save_list(self, original: Snapshot, text: Str) -> FactList {
   claim if succeeds { Snapshot.replace_if_unchanged(original) returned _ }
 
   list = fact_list.parse(text)
+  @refuse_link_out(@list_path())
   original.replace_if_unchanged(@list_path(), text)
   list
 }
@@ -113,6 +128,7 @@ pub fn Home.load_progress(self) -> Progress {
       }
   }
 
+  @refuse_link_out(@progress_path())
   saved = io.read(@progress_path()) catch io.Error { reason: :missing, .. } {
     return Progress.new()
   }
@@ -123,13 +139,14 @@ pub fn Home.load_progress(self) -> Progress {
 }
 
 pub fn Home.save_progress(self, progress: Progress) {
-  claim never uses files except [io.save]
+  claim never uses files except [Home.refuse_link_out, io.save]
   claim before io.save(path, data, is_durable) {
     path == @progress_path() and json.spells(data, progress) and is_durable
   }
 
   claim if succeeds { io.save returned _ }
 
+  @refuse_link_out(@progress_path())
   io.save(@progress_path(), json.encode(progress))
 }
 

@@ -125,9 +125,27 @@ test "a link is refused just when the disk says that it leads out" (
     link("ann/facts.txt", if is_chained { "next" } else { target })
     link("ann/next", target)
 
+    // The disk can only say where a link ends if there's a file there.
+    end = system.any_path(if is_absolute { target } else { "ann/{target}" })
+    has_end = main_host().run_function(() => {
+      io.save(end, list) catch io.Error { reason: :missing, .. } { return false }
+      true
+    })
+
     run = run_without_complaint("--dir ann status")
+    if not has_end { return }
+
     is_inside = main_host().run_function(() => io.is_within("ann/facts.txt", "ann"))
     if is_inside { expect run.exit_code == 0 } else { expect run == refusal("ann/facts.txt") }
+  })
+}
+
+// Only the runtime can tell this from a way back into the folder, so here it complains as well.
+test "a full path to another child's file is refused, even if Ann has one of that name"
+    with scenarios {
+  with_folders("own", list, () => {
+    link("ann/facts.txt", "/here/sam/own")
+    expect run_command("--dir ann status") == refusal("ann/facts.txt")
   })
 }
 
