@@ -21,6 +21,7 @@
 7. A mistake in my edit never replaces the working list, and never costs me what I typed.
 8. I'm only told "Saved" when the text that came back from my editor differs from what I was first given, and is now the list.
 9. Practice and status never make a folder that I named.
+10. If I close the window just after my editor exits, and the disk works, what I typed is in the list or in a draft.
 
 ## Other rules that a user would notice
 - A session asks all the due facts, in a new random order. A missed fact goes to the back, and comes round until it's right. That retry moves it like any other answer.
@@ -35,7 +36,7 @@
 - A new fact starts in box 1. One that's taken off the list has its old box if it's put back.
 - An edit is refused if it has mistakes, or if the list changed meanwhile. It's then kept as draft-N.txt beside the list, or printed in full if that can't be saved. At a terminal, the parent can go straight back to mend mistakes. Once the list is saved, that edit's drafts are removed, unless they've been changed since.
 - An accepted edit that's exactly the text first put in the editor, even after going back to mend it, gets "Nothing was changed." and advice on editors that don't wait, with exit code 0. It's saved like any other, so the starter list becomes facts.txt if there was none.
-- If the editor fails, or drill is told to stop while it's open, the list stays, and the parent is told which file holds what they saved. After the editor exits, Ctrl-C or another request to stop waits for the save, for up to 5 seconds or until a second Ctrl-C.
+- If the editor fails, or drill is told to stop while it's open, the list stays, and the parent is told which file holds what they saved. That draft is the editor's own file, tmp-…-draft.txt beside the list, and a request that comes at the very moment that the editor exits can leave it too. After the editor exits, Ctrl-C or another request to stop waits for the save, for up to 5 seconds or until a second Ctrl-C.
 - If the folder that `--dir` names is missing, practice and status say how to start a new child there, on standard error, and exit with 1. A folder with no list gets the starter list. Without `--dir`, any command makes the usual folder.
 - A link that leads out of the folder is refused, with exit code 1, whenever a command is about to read or save that file. An edit doesn't need progress.json, and is kept as a draft if the list became such a link meanwhile.
 - Links outside the folder can't be looked at. So a link is tried if it ends like a file that's in the folder, and has a full path or the folder's name in it. If that one does lead out, it gets a line about the program's limits before the refusal. A link that only comes back through another name for the folder is refused until its file exists.

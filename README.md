@@ -62,6 +62,6 @@ Only practice saves the boxes, and only an edit saves the list or makes a folder
 - That saved boxes read back the same, and last through kills, power cuts, a full disk and two commands at once. A simulated child plays run after run against a model of the spec, knowing only what's printed.
 - The exact intervals in the table, that each session has a new order, and that time counts while the computer sleeps.
 - That a session with no misses doesn't leave a family for the end, unless only two or three facts are due (see NOTES.md).
-- Running the editor, saying where a draft is, keeping an edit through Ctrl-C or a closed window, and refusing an edit if the list changed meanwhile.
+- Running the editor, saying where a draft is, keeping an edit in a file through Ctrl-C or a closed window, and refusing an edit if the list changed meanwhile.
 - The status command, the choice of folder, and refusing one that's missing.
 - Telling which links lead out of the folder.

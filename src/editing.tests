@@ -230,11 +230,8 @@ test "a good edit that can't replace the list is kept as a draft" with scenarios
   })
 }
 
-// Whether the message has the text itself, or names a file in the folder that does.
-fn leads_to(message: Str, text: Str) -> Bool {
-  message.contains(text)
-    or message.words()
-      .any(word => word.starts_with("kid/") and read_file(word.trim_suffix(":")) == text)
+fn names_file_with(message: Str, text: Str) -> Bool {
+  message.words().any(word => word.starts_with("kid/") and read_file(word.trim_suffix(":")) == text)
 }
 
 test "whichever disk call fails after the editor, the parent is shown where the edit is"
@@ -252,7 +249,8 @@ test "whichever disk call fails after the editor, the parent is shown where the 
     if code == 0 {
       expect read_file("kid/facts.txt") == typed
     } else {
-      expect code == 1 and leads_to(parent.stderr(), typed)
+      message = parent.stderr()
+      expect code == 1 and (message.contains(typed) or names_file_with(message, typed))
     }
   })
 }
@@ -271,7 +269,24 @@ test "Ctrl-C just after the editor exits doesn't lose the edit" with scenarios {
   })
 }
 
-test "whenever it's asked to stop, the edit is saved or the parent is shown where it is"
+test "closing the window just after the editor exits leaves a refused edit in a draft"
+    with scenarios {
+  with_editor(() => {
+    parent = start_command("ADD='9 - 2' --dir kid edit")
+    wait(500ms)
+
+    // The editor exits after a second, and the disk is still busy with the draft 100 ms later.
+    set_disk_fault(:slow(200ms))
+    wait(600ms)
+    parent.signal(:hup)
+    expect parent.wait_for_exit(5s) is not none
+    expect read_file("kid/facts.txt") == old_list
+    expect read_file("kid/draft-1.txt") == old_list + "9 - 2"
+  })
+}
+
+// Printing the text isn't enough while the disk works, since a closed window shows it to nobody.
+test "whenever it's asked to stop, the edit is in the list or in a file that the parent is told of"
     with scenarios {
   (added, tenths) = (each("2+3 ", "9-2 "), each(0..12))
   signal: unix.SignalKind = each(:int, :term, :hup, :quit)
@@ -286,7 +301,7 @@ test "whenever it's asked to stop, the edit is saved or the parent is shown wher
     if tenths == 11 { expect parent.exit_code() is not none }  // So every moment has had its turn.
     parent.signal(signal)
     expect parent.wait_for_exit(5s) is not none
-    expect read_file("kid/facts.txt") == typed or leads_to(parent.stderr(), typed)
+    expect read_file("kid/facts.txt") == typed or names_file_with(parent.stderr(), typed)
   })
 }
 
