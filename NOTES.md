@@ -1,15 +1,7 @@
 # Notes
 
 ## Open questions about the spec
-- **Does "the very next question" reach into the next session?** Taken as yes, for both rules about order. So a list needs at least two facts, or one miss would leave nothing that may be asked.
-- **Which boxes are low, and how rare is "rarely"?** Boxes 1 and 2 come up every session, box 3 every 3rd, box 4 every 6th and box 5 every 12th. Sessions are counted, and days aren't.
-- **What is a family?** The same two numbers with the same sign, in either order. The parent doesn't have to mark them.
-- **Should a question that the child stops at count?** Taken as no. So a child can stop at 7 × 8, work it out, and get a fresh clock in the next run, which may also open with 8 × 7. It could count as a slow answer instead.
-- **May a session open with the family that the last one ended on, to keep that family apart later?** Taken as no. So if just 7 × 8, 8 × 7 and 3 + 4 are due, and the last question was from that family, 3 + 4 comes first and the family follows in a block. That repeats for as long as those three are all that's due.
-- **Should a resting fact move up when it's asked early, to separate a miss from its retry?** Taken as yes. So with a short list and one stubborn fact, a fact in a high box can come up every session. It could be asked without moving up, or the miss could open the session.
-- **Is "1,000" an answer?** Taken as no. The child is asked for a number again, and the clock keeps running.
-- **Must an edit survive `kill -9`, a power cut, or a failing disk with nowhere to print?** Taken as no, in the moment between the editor's exit and the save. `user` removes the editor's file first, so closing that gap means running the editor without it.
-- **Must an edit keep text that isn't UTF-8?** Taken as no. `user` turns each such byte into U+FFFD, which is a mistake in a fact, but is saved without a word in a comment.
+None.
 
 ## Rules that must always hold
 1. A fact moves up, by one box, only when I answer it right and in time. A right but slow answer leaves it where it is, and a wrong one sends it to box 1.
@@ -24,19 +16,25 @@
 10. If I close the window just after my editor exits, and the disk works, what I typed is in the list or in a draft.
 
 ## Other rules that a user would notice
+- Boxes 1 and 2 come up every session, box 3 every 3rd, box 4 every 6th and box 5 every 12th. Sessions are counted, and days aren't.
+- A family is the same two numbers with the same sign, in either order. The parent doesn't mark them.
+- Both rules about order reach into the next session. So a list needs at least two facts, or one miss would leave nothing that may be asked.
+- A session doesn't open with the family that the last one ended on, even to keep that family apart later. So if just 7 × 8, 8 × 7 and 3 + 4 are due, and the last question was from that family, 3 + 4 comes first and the family follows in a block, for as long as those three are all that's due.
 - A session asks all the due facts, in a new random order. A missed fact goes to the back, and comes round until it's right. That retry moves it like any other answer.
 - If only the fact that was just missed is left, the session ends, and the fact waits for the next one.
-- If that fact is all that's due in the next session, one resting fact is asked first, and counts as usual. It's the one that's due soonest, from another family if there is one.
+- If that fact is all that's due in the next session, one resting fact is asked first, and counts as usual, so it can move up. It's the one that's due soonest, from another family if there is one. With a short list and one stubborn fact, a fact in a high box can so come up every session.
 - A run counts as a session once it has an answer, or if nothing is due. A due fact that isn't answered stays due.
-- The rules about order go by the questions that were answered. One that the child stops at doesn't count.
+- The rules about order go by the questions that were answered. One that the child stops at doesn't count, and gets a fresh clock in the next run, which may also open with its family.
 - The clock runs from when the question is shown until Enter, even while the computer sleeps. An answer exactly at the limit is in time. Setting the date back buys no time, and setting it forward during a question counts as time gone by.
-- Input that isn't a whole number in plain digits is no answer. The question stays, and its clock keeps running. A number with a minus sign is an answer, so -56 is a miss for 7 × 8.
+- Input that isn't a whole number in plain digits, such as "1,000", is no answer. The question stays, and its clock keeps running. A number with a minus sign is an answer, so -56 is a miss for 7 × 8.
 - Without a terminal, each question is printed as a line, and answers are read as lines.
 - Facts use + or × (also typed x, X or *), with whole numbers of up to nine digits. A fact that's listed twice counts once. Listing 7 × 8 doesn't add 8 × 7.
 - A new fact starts in box 1. One that's taken off the list has its old box if it's put back.
 - An edit is refused if it has mistakes, or if the list changed meanwhile. It's then kept as draft-N.txt beside the list, or printed in full if that can't be saved. At a terminal, the parent can go straight back to mend mistakes. Once the list is saved, that edit's drafts are removed, unless they've been changed since.
 - An accepted edit that's exactly the text first put in the editor, even after going back to mend it, gets "Nothing was changed." and advice on editors that don't wait, with exit code 0. It's saved like any other, so the starter list becomes facts.txt if there was none.
 - If the editor fails, or drill is told to stop while it's open, the list stays, and the parent is told which file holds what they saved. That draft is the editor's own file, tmp-…-draft.txt beside the list, and a request that comes at the very moment that the editor exits can leave it too. After the editor exits, Ctrl-C or another request to stop waits for the save, for up to 5 seconds or until a second Ctrl-C.
+- An edit can be lost to `kill -9`, a power cut, or a failing disk with nowhere to print, in the moment between the editor's exit and the save.
+- An edit turns each byte that isn't UTF-8 into U+FFFD. That's a mistake in a fact, but in a comment it's saved without a word, even if the edit says that nothing was changed.
 - If the folder that `--dir` names is missing, practice and status say how to start a new child there, on standard error, and exit with 1. A folder with no list gets the starter list. Without `--dir`, any command makes the usual folder.
 - A link that leads out of the folder is refused, with exit code 1, whenever a command is about to read or save that file. An edit doesn't need progress.json, and is kept as a draft if the list became such a link meanwhile.
 - Links outside the folder can't be looked at. So a link is tried if it ends like a file that's in the folder, and has a full path or the folder's name in it. If that one does lead out, it gets a line about the program's limits before the refusal. A link that only comes back through another name for the folder is refused until its file exists.
