@@ -25,6 +25,9 @@ The list looks like this. Until you save one, a starter list of 14 facts is used
     7 x 8, 8 x 7    # a family, so these are asked apart
     3 + 4
     9 + 9
+    2..3 x 5..6     # a table: 2 × 5, 2 × 6, 3 × 5 and 3 × 6
+
+Either number may be a range, which includes its ends. One entry can give up to 10,000 facts.
 
 The list is facts.txt, which you can also edit directly, and the boxes are in progress.json. Both are in ~/.local/share/drill, unless $XDG_DATA_HOME or else $LOCALAPPDATA is set, in which case they're in the folder drill there.
 

@@ -18,6 +18,7 @@ pub const starter = """
   # The facts to practice, on their own lines or between commas. Use + to add, and x to multiply.
   # Use whole numbers of up to nine digits, and leave out the answers.
   # A fact and its turnaround, such as 7 x 8 and 8 x 7, are a family, and are asked apart.
+  # Either number may be a range, so 7 x 1..10 is one table, and 1..10 x 1..10 is ten of them.
   3 + 4, 4 + 3
   5 + 8, 8 + 5
   6 + 7, 7 + 6
@@ -55,10 +56,9 @@ pub fn parse(text: Str) -> FactList {
 
     for piece in content.split(',') {
       entry = unicode.trim(piece)
-      if facts.parse(entry) is some(fact) {
-        listed.add(fact)
-      } else if not entry.is_empty() {
-        messages.push("{place}: \"{entry}\" isn't a fact such as 7 x 8 or 3 + 4")
+      if entry.is_empty() { continue }
+      if add_entry(edit listed, entry) is some(mistake) {
+        messages.push("{place}: \"{entry}\" {mistake}")
       }
     }
   }
@@ -73,6 +73,20 @@ pub fn parse(text: Str) -> FactList {
 
   if not messages.is_empty() { fail Mistakes { messages } }
   FactList { time_limit: time_limit else panic("a bad limit is a mistake"), facts: listed }
+}
+
+const max_entry_facts = 10_000
+
+// Lists the entry's facts, or else returns what's wrong with it.
+fn add_entry(edit listed: Set<Fact>, entry: Str) -> Text? {
+  given = facts.parse_table(entry) else return "isn't a fact such as 7 x 8 or 3 + 4"
+  if given.runs_downward() { return "has a range that runs downward" }
+  if given.size() > max_entry_facts {
+    return "gives more than {max_entry_facts.with_commas()} facts"
+  }
+
+  given.add_to(edit listed)
+  none
 }
 
 // Returns what follows "time limit:", or none for any other line.

@@ -1,4 +1,4 @@
-import ./helpers { fact }
+import ./helpers { fact, facts_of }
 
 const two_facts = "1 + 2, 3 x 4\n"
 
@@ -20,6 +20,45 @@ test "comments, blank lines, spare commas and Windows habits are allowed" {
 
 test "a fact that's listed twice counts once" {
   expect parse("time limit: 4\n7x8, 8x7\n7 * 8").facts.keys() == [fact("7x8"), fact("8x7")]
+}
+
+fn listed(entries: Str) -> List<Fact> { parse("time limit: 4\n{entries}").facts.keys() }
+
+test "a range includes its ends, and the right number runs fastest" {
+  entry = each("2..3 x 5..6", "2..3*5..6", " 2 .. 3 × 5\t..\u{a0}06 ")
+  expect listed(entry) == facts_of("2x5 2x6 3x5 3x6")
+}
+
+test "either number may be a range, even of one number" {
+  expect listed("0..2 + 9, 7 x 2..3, 5..5 x 5") == facts_of("0+9 1+9 2+9 7x2 7x3 5x5")
+  expect listed("999999998..999999999 + 0") == facts_of("999999998+0 999999999+0")
+}
+
+test "a fact that tables share keeps its first place" {
+  expect listed("7 x 3, 7 x 2..4\n6..7 x 4, 7 x 2") == facts_of("7x3 7x2 7x4 6x4")
+}
+
+test "a range that runs downward is a mistake" {
+  entry = each("3..2 x 5", "5 + 3..2", "9..1 x 9..1", "3..2 x 0..999999999")
+  expect mistakes("time limit: 4\n{two_facts}{entry}")
+    == ["line 3: \"{entry}\" has a range that runs downward"]
+}
+
+test "an entry may give 10,000 facts, and a list more" {
+  expect listed("1..100 x 1..100, 0 + 0..9999").size == 20_000
+}
+
+test "an entry that gives more than 10,000 facts is a mistake" {
+  entry = each("1..100 x 0..100", "0 + 0..10000", "0..10000 + 0", "0..999999999 x 0..999999999")
+  expect mistakes("time limit: 4\n{two_facts}{entry}")
+    == ["line 3: \"{entry}\" gives more than 10,000 facts"]
+}
+
+test "a range needs two dots between two numbers" {
+  range = each("..", "2..", "..3", "2...3", "2. .3", "2.3", "1..2..3", "-1..2", "1..1000000000")
+  entry = each("{range} x 5", "5 x {range}")
+  expect mistakes("time limit: 4\n{entry}")
+    == ["line 2: \"{entry}\" isn't a fact such as 7 x 8 or 3 + 4"]
 }
 
 test "the time limit is in seconds" {

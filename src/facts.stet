@@ -61,3 +61,40 @@ pub fn parse(text: Str) -> Fact? {
 }
 
 fn parse_operand(text: Str) -> Operand? { Operand.of(try unicode.trim(text).parse_digits(10)) }
+
+// The numbers from `first` to `last`, as they were typed, so `last` may be the lower.
+pub data Range { first: Operand, last: Operand }
+
+// An entry in the parent's list. A single fact is a table whose ranges have one number each.
+pub data Table { left: Range, operation: Operation, right: Range }
+
+// Reads an entry such as "2..3 x 5..6", "7 x 1..10" or "3+4".
+pub fn parse_table(text: Str) -> Table? {
+  for (sign, operation) in spellings {
+    (left, some(right)) = text.cut_text(sign) else continue
+    return Table { left: try parse_range(left), operation, right: try parse_range(right) }
+  }
+
+  none
+}
+
+fn parse_range(text: Str) -> Range? {
+  if parse_operand(text) is some(only) { return Range { first: only, last: only } }
+  (first, last) = text.cut_text("..")
+  Range { first: try parse_operand(first), last: try parse_operand(try last) }
+}
+
+fn Range.size(self) -> Int { @last - @first + 1 }
+
+pub fn Table.runs_downward(self) -> Bool { @left.first > @left.last or @right.first > @right.last }
+
+// How many facts it gives, if it doesn't run downward.
+pub fn Table.size(self) -> Int { @left.size() * @right.size() }
+
+pub fn Table.add_to(self, edit listed: Set<Fact>) {
+  for left in @left.first..=@left.last {
+    for right in @right.first..=@right.last {
+      listed.add(Fact { left, operation: @operation, right })
+    }
+  }
+}

@@ -18,6 +18,12 @@ test "numbers have at most nine digits" {
 
 test "a fact reads back as it's shown" (original: Fact) { expect parse("{original}") == original }
 
+test "a single fact is the same in the list as in the saved progress" (original: Fact) {
+  var listed = Set<Fact>()
+  (parse_table("{original}") else panic("a fact is an entry")).add_to(edit listed)
+  expect listed.keys() == [original]
+}
+
 test "a family is the same sum in either order" {
   expect fact("7 x 8").is_related(fact("8 x 7"))
   expect not fact("7 x 8").is_related(fact("7 + 8"))
