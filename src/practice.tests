@@ -129,8 +129,8 @@ test "every kind of answer from every box is kept once it's told" with scenarios
     write_list(["7 × 8", "2 + 3"], 5s)
 
     // Both facts have rested for as long as any does, so there's a second question to stop at.
-    card = "\{\"box\":{box},\"sat_out\":11}"
-    write_file("kid/progress.json", "\{\"cards\":\{\"7 × 8\":{card},\"2 + 3\":{card}}}")
+    card = "\"box\":{box},\"sat_out\":11"
+    write_file("kid/progress.json", "\{\"cards\":\{\"7 × 8\":\{{card}},\"2 + 3\":\{{card}}}}")
     var child = Child.start()
     _ = child.read_line()
     name = "{child.read_line().trim_suffix(" = ?")}"
@@ -144,8 +144,8 @@ test "every kind of answer from every box is kept once it's told" with scenarios
     }
 
     saved = saved_progress() else ""
-    expect saved.contains("\"{name}\":\{\"box\":{new_box},\"sat_out\":0}")
-      and saved.count(card) == 1
+    expect saved.contains("\"{name}\":\{\"box\":{new_box},\"sat_out\":0,\"overdue\":0}")
+      and saved.count("\{{card},\"overdue\":1}") == 1
     expect saved.contains("\"previous\":\{\"fact\":\"{name}\",\"was_wrong\":{verdict is :wrong}}")
   })
 }

@@ -4,8 +4,9 @@ import ./boxes { BoxNumber, Verdict }
 import ./facts { Fact }
 import ./order { Previous }
 
-// `sat_out` counts the sessions that the fact has rested since it was last answered.
-pub data Card { box: BoxNumber = 1, sat_out: Size = 0 }
+// `sat_out` counts the sessions that the fact has rested since it was last answered, and `overdue`
+// counts those since that rest ended.
+pub data Card { box: BoxNumber = 1, sat_out: Size = 0, overdue: Size = 0 }
 
 // A fact keeps its card when it's taken off the list, in case the parent puts it back.
 pub type Progress { cards: Map<Fact, Card> = Map(), pub readonly previous: Previous? = none }
@@ -13,10 +14,13 @@ pub type Progress { cards: Map<Fact, Card> = Map(), pub readonly previous: Previ
 pub Progress is Json { is_saved = true }
 
 pub fn Progress.new() -> Progress {
-  claim every fact: Fact { result.card(fact).box == 1 }
+  claim every fact: Fact { result.card(fact).box == 1 and not result.has_started(fact) }
 
   Progress {}
 }
+
+// Whether the fact has ever been answered, since only an answer makes a card.
+pub fn Progress.has_started(self, fact: Fact) -> Bool { @cards.has(fact) }
 
 pub fn Progress.card(self, fact: Fact) -> Card { @cards.get(fact) else Card {} }
 
@@ -30,7 +34,14 @@ pub fn Card.rest_left(self) -> Size {
 
 pub fn Progress.is_due(self, fact: Fact) -> Bool { @card(fact).rest_left() == 0 }
 
-// Brings each resting fact one session closer to being due.
+// A session starts no fact, and adds one to how overdue a started fact is, if its rest was over.
+pub spec fn is_counted(fact: Fact, before: Progress, after: Progress) -> Bool {
+  is_late = before.has_started(fact) and before.is_due(fact)
+  after.has_started(fact) == before.has_started(fact)
+    and after.card(fact).overdue == before.card(fact).overdue + if is_late { 1 } else { 0 }
+}
+
+// Brings each resting fact one session closer to being due, and makes the others more overdue.
 pub fn Progress.count_session(edit self) {
   claim @previous == old @previous
   claim every fact: Fact {
@@ -38,8 +49,10 @@ pub fn Progress.count_session(edit self) {
       and @card(fact).rest_left() == max((old self).card(fact).rest_left() - 1, 0)
   }
 
+  claim every fact: Fact { is_counted(fact, old self, self) }
+
   for _, edit card in @cards {
-    if card.rest_left() > 0 { card.sat_out += 1 }
+    if card.rest_left() > 0 { card.sat_out += 1 } else { card.overdue += 1 }
   }
 }
 
@@ -47,8 +60,13 @@ pub fn Progress.record(edit self, fact: Fact, verdict: Verdict) {
   claim @card(fact).box == boxes.next_box((old self).card(fact).box, verdict)
   claim @card(fact).rest_left() == boxes.sessions_off(@card(fact).box)
   claim every other: Fact { other == fact or @card(other) == (old self).card(other) }
+  claim @card(fact).overdue == 0
+  claim every one: Fact {
+    @has_started(one) == (one == fact or (old self).has_started(one))
+  }
+
   claim @previous == Previous { fact, was_wrong: verdict is :wrong }
 
-  @cards[fact] = Card { box: boxes.next_box(@card(fact).box, verdict) }
+  @cards[fact] = Card { box: boxes.next_box(@card(fact).box, verdict), sat_out: 0, overdue: 0 }
   @previous = Previous { fact, was_wrong: verdict is :wrong }
 }

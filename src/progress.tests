@@ -21,10 +21,30 @@ test "a due fact that isn't answered stays due" {
   expect progress.is_due(fact("7x8"))
 }
 
+test "a fact is overdue by the sessions since its rest ended, until it's answered" {
+  var progress = Progress.new(), overdue = List<Int>()
+  for _ in 0..2 { progress.record(fact("7x8"), :fast) }
+  for _ in 0..5 {
+    progress.count_session()
+    overdue.push(progress.card(fact("7x8")).overdue)
+  }
+
+  expect overdue == [0, 0, 1, 2, 3]
+  progress.record(fact("7x8"), each(Verdict.all))
+  expect progress.card(fact("7x8")).overdue == 0
+}
+
+test "nothing is overdue in progress that was saved before that was counted" {
+  saved = `{"cards":{"7 × 8":{"box":3,"sat_out":N}}}`.replace("N", each("2", "11"))
+  progress = json.decode_saved<Progress>(saved)
+  expect progress.is_due(fact("7x8")) and progress.card(fact("7x8")).overdue == 0
+}
+
 test "progress is saved as readable JSON" {
   var progress = Progress.new()
   progress.record(fact("7x8"), :fast)
-  saved = `{"cards":{"7 × 8":{"box":2,"sat_out":0}},"previous":{"fact":"7 × 8","was_wrong":false}}`
+  saved = `{"cards":{"7 × 8":{"box":2,"sat_out":0,"overdue":0}},`
+    + `"previous":{"fact":"7 × 8","was_wrong":false}}`
   expect json.encode(progress) == saved
   expect json.decode_saved<Progress>(saved) == progress
 }

@@ -2,7 +2,7 @@
 import ./boxes { Answer, Verdict }
 import ./facts { Fact }
 import ./order { Previous, follows_family, was_just_missed }
-import ./progress { Progress }
+import ./progress { Progress, is_counted }
 
 pub type Session {
   pub readonly progress: Progress,
@@ -20,6 +20,8 @@ pub fn Session.new(take progress: Progress, listed: [Fact], time_limit: Duration
       and result.progress.card(fact).rest_left()
         == max((old progress).card(fact).rest_left() - 1, 0)
   }
+
+  claim every fact: Fact { is_counted(fact, old progress, result.progress) }
 
   // No due fact is left out, and so none in a low box is.
   claim every fact in listed {
@@ -87,6 +89,12 @@ pub fn Session.answer(edit self, asked: Fact, answer: Answer) -> Verdict {
   claim @progress.card(asked).rest_left() == boxes.sessions_off(@progress.card(asked).box)
   claim every other: Fact {
     other == asked or @progress.card(other) == (old @progress).card(other)
+  }
+
+  // An answer starts its own fact and no other, and ends its time overdue.
+  claim @progress.card(asked).overdue == 0
+  claim every fact: Fact {
+    @progress.has_started(fact) == (fact == asked or (old @progress).has_started(fact))
   }
 
   // A fact stops being due when it's answered right, and in no other way.
