@@ -88,7 +88,8 @@ pub fn run(home: Home) {
           + "Choose one that waits, such as \"code --wait\", or edit {home.list_path()} directly."
       )
     } else {
-      Console.print("Saved {list.facts.size} facts, with a time limit of {list.time_limit}.")
+      pace = if list.session_size is some(size) { " and a session size of {size}" } else { "" }
+      Console.print("Saved {list.facts.size} facts, with a time limit of {list.time_limit}{pace}.")
     }
 
     for (draft, kept) in drafts { as_cleanup(() => remove_draft(draft, kept)) }

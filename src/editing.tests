@@ -39,6 +39,25 @@ test "a good edit is saved just as it was typed" with scenarios {
   })
 }
 
+test "a saved edit gives its session size" with scenarios {
+  with_editor(() => {
+    write_file("kid/facts.txt", "time limit: 6\n1..10 + 1..10, 1..10 x 1..10\n")
+    expect run_command("ADD='session size: 20' --dir kid edit") == CommandResult {
+      stdout: "Saved 200 facts, with a time limit of 6s and a session size of 20.\n",
+    }
+  })
+}
+
+test "a bad range or session size is kept as a draft, like any mistake" with scenarios {
+  added = each("3..2 x 5", "1..100 x 0..100", "session size: 1")
+  with_editor(() => {
+    run = run_command("ADD='{added}' --dir kid edit")
+    expect run.exit_code == 1 and run.stderr.contains("\n  line 3: ")
+    expect read_file("kid/facts.txt") == old_list
+    expect read_file("kid/draft-1.txt") == old_list + added
+  })
+}
+
 fn unchanged_notice(folder: Str) -> Text {
   "Nothing was changed.\nIf your editor is still open, what you type there won't be used. "
     + "Choose one that waits, such as \"code --wait\", or edit {folder}/facts.txt directly.\n"

@@ -1,8 +1,10 @@
-// The text that the parent edits, which holds the time limit and the facts.
+// The text that the parent edits, which holds the time limit, any session size and the facts.
 import unicode
 import ./facts { Fact }
 
-pub data FactList { time_limit: Duration, facts: Set<Fact> }
+pub type SessionSize = Int where 2 <= it <= 1000
+
+pub data FactList { time_limit: Duration, session_size: SessionSize?, facts: Set<Fact> }
 
 // All that's wrong with a list, so that the parent can mend it in one go.
 pub data Mistakes { messages: List<Text> }
@@ -36,13 +38,14 @@ pub fn parse(text: Str) -> FactList {
   claim if succeeds { result.facts.size >= 2 and result.time_limit > 0s }
 
   var listed = Set<Fact>(), time_limit: Duration? = none, has_limit_line = false
+  var session_size: SessionSize? = none, has_size_line = false
   var messages = List<Text>()
 
   // Some editors begin a file with a byte-order mark.
   for index, line in text.trim_prefix("\u{feff}").lines() {
     place = "line {index + 1}"
     content = line.cut('#').0
-    if time_limit_value(content) is some(value) {
+    if setting_value(content, "time limit") is some(value) {
       time_limit = parse_seconds(value)
       if has_limit_line {
         messages.push("{place}: the time limit is given twice")
@@ -51,6 +54,18 @@ pub fn parse(text: Str) -> FactList {
       }
 
       has_limit_line = true
+      continue
+    }
+
+    if setting_value(content, "session size") is some(value) {
+      session_size = parse_session_size(value)
+      if has_size_line {
+        messages.push("{place}: the session size is given twice")
+      } else if session_size is none {
+        messages.push("{place}: the session size has to be a whole number from 2 to 1000")
+      }
+
+      has_size_line = true
       continue
     }
 
@@ -72,7 +87,11 @@ pub fn parse(text: Str) -> FactList {
   }
 
   if not messages.is_empty() { fail Mistakes { messages } }
-  FactList { time_limit: time_limit else panic("a bad limit is a mistake"), facts: listed }
+  FactList {
+    time_limit: time_limit else panic("a bad limit is a mistake"),
+    session_size,
+    facts: listed,
+  }
 }
 
 const max_entry_facts = 10_000
@@ -89,10 +108,10 @@ fn add_entry(edit listed: Set<Fact>, entry: Str) -> Text? {
   none
 }
 
-// Returns what follows "time limit:", or none for any other line.
-fn time_limit_value(line: Str) -> Str? {
+// Returns what follows the setting's name and a colon, or none for any other line.
+fn setting_value(line: Str, setting: Str) -> Str? {
   (name, value) = line.cut(':')
-  if unicode.trim(name).equals_no_case_ascii("time limit") { value } else { none }
+  if unicode.trim(name).equals_no_case_ascii(setting) { value } else { none }
 }
 
 // A Duration counts microseconds.
@@ -105,4 +124,10 @@ fn parse_seconds(text: Str) -> Duration? {
     lower.strip_suffix("seconds") else lower.strip_suffix("second") else lower.trim_suffix("s")
   seconds = try Seconds.read(unicode.trim(number))
   if seconds > 0 { Duration.checked_from_micros(seconds.units) } else { none }
+}
+
+// Reads "20" or "20 facts".
+fn parse_session_size(text: Str) -> SessionSize? {
+  lower = unicode.trim(text).lower_ascii()
+  SessionSize.of(try unicode.trim(lower.trim_suffix("facts")).parse_digits(10))
 }

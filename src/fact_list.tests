@@ -72,6 +72,31 @@ test "any other time limit is a mistake" {
     == ["line 1: the time limit has to be a number of seconds above 0, such as 2.5"]
 }
 
+test "the session size is a number of facts, and may be left out" {
+  (text, expected) = each(("2", 2), ("1000", 1000), ("20 facts", 20), ("020FACTS", 20))
+  expect parse("time limit: 4\nsession size: {text}\n{two_facts}").session_size == expected
+  expect parse("time limit: 4\n# session size: {text}\n{two_facts}").session_size is none
+}
+
+test "the session size is placed and spaced as freely as the time limit" {
+  line = each("session size:4", " Session Size\t: 4\u{a0}Facts  # for now\r")
+  text = each("\u{feff}{line}\ntime limit: 4\n{two_facts}", "{two_facts}time limit: 4\n{line}")
+  expect parse(text).session_size == 4
+}
+
+test "any other session size is a mistake" {
+  text =
+    each("", "facts", "0", "1", "1001", "-5", "2.5", "1,000", "2..5", "20 sums", "9".repeat(30))
+  expect mistakes("time limit: 4\nsession size: {text}\n{two_facts}")
+    == ["line 2: the session size has to be a whole number from 2 to 1000"]
+}
+
+test "a second session size is a mistake, even if it's the same" {
+  expect mistakes(
+    "session size: 5\ntime limit: 4\nsession size: {each("5", "6", "x")}\n{two_facts}"
+  ) == ["line 3: the session size is given twice"]
+}
+
 test "every mistake is reported, with its line" {
   expect mistakes("time limit: 4\n7 x 8, 9 - 2\ntime limit: 5\n1000000000 + 1") == [
     "line 2: \"9 - 2\" isn't a fact such as 7 x 8 or 3 + 4",
