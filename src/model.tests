@@ -17,14 +17,53 @@ pub fn Model.new() -> Model { Model {} }
 
 pub fn Model.box(self, name: Str) -> Int { @boxes.get(name) else 1 }
 
-pub fn Model.begin_session(edit self, listed: [Text]) {
+pub fn Model.is_waiting(self, name: Str) -> Bool { not @boxes.has(name) }
+
+// It's below 0 while the fact rests.
+fn Model.overdue(self, name: Str) -> Int { @session - (@due_in.get(name) else 0) }
+
+// The facts in boxes 3 to 5 whose rest is over, and which aren't picked.
+pub fn Model.held_over(self, listed: [Text]) -> List<Text> {
+  listed.filter(name => @box(name) >= 3 and @overdue(name) >= 0 and not @due.has(name))
+}
+
+// The ticket's four steps, a fact at a time.
+fn Model.pick(edit self, listed: [Text], size: Int) {
+  waiting = listed.filter(name => @is_waiting(name))
+  @due = Set.of(listed.filter(name => not @is_waiting(name) and @box(name) <= 2))
+  if @due.size == 0 and waiting.size > 0 { @due.add(waiting[0]) }
+
+  var has_review = false
+  while @due.size < size or not has_review {
+    left = @held_over(listed)
+    var best = left.first() else break
+    for name in left {
+      is_tie = @overdue(name) == @overdue(best)
+      if @overdue(name) > @overdue(best) or (is_tie and @box(name) < @box(best)) { best = name }
+    }
+
+    @due.add(best)
+    has_review = true
+  }
+
+  for name in waiting {
+    if @due.size < size { @due.add(name) }
+  }
+}
+
+pub fn Model.begin_session(edit self, listed: [Text], session_size: Int? = none) {
   @session += 1
-  @due = Set.of(listed.filter(name => (@due_in.get(name) else 0) <= @session))
+  if session_size is some(size) {
+    @pick(listed, size)
+  } else {
+    @due = Set.of(listed.filter(name => @overdue(name) >= 0))
+  }
+
   @may_borrow = @last_was_wrong and @due.keys() == [@last]
 }
 
 pub fn Model.check_question(self, name: Str) {
-  expect @due.has(name) or @may_borrow
+  expect @due.has(name) or (@may_borrow and @overdue(name) < 0)
   expect not (@last_was_wrong and name == @last)
   if family(name) == family(@last) { expect @due.all(other => other == name or other == @last) }
 }

@@ -9,18 +9,24 @@ import extra/prompt
 import ./boxes { Answer, BoxNumber, Verdict }
 import ./facts { Fact }
 import ./home { Home }
+import ./pacing
 import ./session { Session }
 
 pub fn run(home: Home) {
   // The session has the saved boxes, all of the parent's facts, and the parent's time limit.
-  claim before Session.new(boxes_so_far, _, _) {
+  claim before Session.new(boxes_so_far, _, _, _) {
     last Home.load_progress returned saved and identical(saved, boxes_so_far)
   }
 
-  claim before Session.new(_, facts_to_ask, limit) {
+  claim before Session.new(_, _, facts_to_ask, limit) {
     last Home.load_list returned loaded
       and limit == loaded.time_limit
       and every one: Fact { facts_to_ask.has(one) == loaded.facts.has(one) }
+  }
+
+  // What's due is what was picked from that list and those boxes, in some order.
+  claim before Session.new(boxes_so_far, due, _, _) {
+    last Home.load_list returned loaded and is_permutation(due, pacing.picks(loaded, boxes_so_far))
   }
 
   // It only ends when the questions run out or the child stops.
@@ -67,16 +73,21 @@ pub fn run(home: Home) {
   }
 
   // A session with nothing due still counts, so that resting facts come back.
-  claim after Session.new(_, _, _) returned begun {
+  claim after Session.new(_, _, _, _) returned begun {
     if succeeds and begun.due.is_empty() { Home.save_progress returned _ }
   }
 
   _lock = home.lock_progress()
   list = home.load_list()
-  var listed = list.facts.keys(), rng = random.new(Random.bytes(8).load_le64(0))
+  progress = home.load_progress()
+  var picked = pacing.picks(list, progress), rng = random.new(Random.bytes(8).load_le64(0))
+  rng.shuffle(edit picked)
+
+  // The list's order breaks ties for the fact that's asked ahead of a lone miss.
+  var listed = list.facts.keys()
   rng.shuffle(edit listed)
 
-  var session = Session.new(home.load_progress(), listed, list.time_limit)
+  var session = Session.new(progress, picked, listed, list.time_limit)
   if session.due.is_empty() {
     // This counts as a session, or the resting facts would never come back.
     home.save_progress(session.progress)

@@ -12,8 +12,9 @@ import ./model { Model, draw_verdict }
 // Only the two facts of a family share an answer, so one that's judged against another is wrong.
 const pool: List<Text> = ["2 × 3", "3 × 2", "2 + 3", "3 + 2", "7 × 8", "8 × 7", "5 × 5", "9 + 0"]
 
-fn write_list(listed: [Text], time_limit: Duration) {
-  write_file("kid/facts.txt", "time limit: {time_limit.seconds()}\n{listed.join(", ")}\n")
+fn write_list(listed: [Text], time_limit: Duration, session_size: Int? = none) {
+  pace = if session_size is some(size) { "session size: {size}\n" } else { "" }
+  write_file("kid/facts.txt", "time limit: {time_limit.seconds()}\n{pace}{listed.join(", ")}\n")
 }
 
 fn right_answer(name: Str) -> Int {
@@ -338,11 +339,12 @@ test "at a terminal the question on the screen is the one that's judged" with sc
 }
 
 test "each session has a new order" with scenarios {
+  is_paced = each(false, true)
   scenarios.run(main.main, autostart: false, () => {
     // Twenty families have so many orders that no two of these runs will share one by chance.
     var listed = List<Text>(), orders = Set<Text>()
     for number in 1..=20 { listed.push("0 × {number}") }
-    write_list(listed, 5s)
+    if is_paced { write_list(listed + ["1 × 1..9"], 5s, 20) } else { write_list(listed, 5s) }
     for _ in 0..12 {
       // With the same start each time, only the shuffle can make the order differ.
       write_file("kid/progress.json", `{}`)

@@ -10,8 +10,13 @@ pub type Session {
   pub readonly time_limit: Duration,
 }
 
-// Begins a session, which asks the due facts roughly in the order of `listed`.
-pub fn Session.new(take progress: Progress, listed: [Fact], time_limit: Duration) -> Session {
+// Begins a session, which asks the picked facts roughly in their order.
+pub fn Session.new(
+  take progress: Progress,
+  picked: [Fact],
+  listed: [Fact],
+  time_limit: Duration,
+) -> Session {
   claim result.time_limit == time_limit and result.progress.previous == (old progress).previous
 
   // No box moves, and each resting fact is a session closer to being due.
@@ -23,32 +28,22 @@ pub fn Session.new(take progress: Progress, listed: [Fact], time_limit: Duration
 
   claim every fact: Fact { is_counted(fact, old progress, result.progress) }
 
-  // No due fact is left out, and so none in a low box is.
-  claim every fact in listed {
-    if (old progress).is_due(fact) { result.due.has(fact) }
+  // No pick is left out, and nothing is added, unless all that's picked was just missed.
+  claim every fact in picked { result.due.has(fact) }
+  claim every fact in result.due { picked.has(fact) or listed.has(fact) }
+  claim if picked.any(fact => not was_just_missed(fact, (old progress).previous)) {
+    result.due == picked
   }
 
-  claim every fact in listed {
-    if (old progress).card(fact).box <= 2 { result.due.has(fact) }
-  }
-
-  claim every fact in result.due { listed.has(fact) }
-
-  // A resting fact is left alone, unless all that's due is the fact that was just missed.
-  claim if listed.any(
-    fact => (old progress).is_due(fact) and not was_just_missed(fact, (old progress).previous)
-  ) {
-    every fact in result.due { (old progress).is_due(fact) }
-  }
-
-  claim result.due.is_empty() == not listed.any(fact => (old progress).is_due(fact))
+  claim result.due.size <= picked.size + 1
+  claim result.due.is_empty() == picked.is_empty()
 
   // If anything is due, a list of two facts or more always has a first question.
   claim if not result.due.is_empty() and listed.any(fact => fact != listed[0]) {
     result.question() is not none
   }
 
-  var due = listed.filter(fact => progress.is_due(fact))
+  var due = copy picked
   if due.first() is some(missed) and order.pick(due, progress.previous) is none {
     if spacer(progress, listed, missed) is some(fact) { due.push(fact) }
   }

@@ -1,6 +1,14 @@
 import random
+import ./fact_list { FactList, SessionSize }
 import ./helpers { fact, facts_of }
 import ./model { Model, draw_verdict }
+import ./pacing
+
+// Begins a session with no shuffle.
+fn begin(progress: Progress, listed: [Fact], session_size: SessionSize? = none) -> Session {
+  list = FactList { time_limit: 5s, session_size, facts: Set.of(listed) }
+  Session.new(progress, pacing.picks(list, progress), listed, 5s)
+}
 
 fn answer_for(asked: Fact, verdict: Verdict) -> Answer {
   match verdict {
@@ -23,17 +31,17 @@ fn Session.play(edit self, verdicts: [Verdict]) -> List<Fact> {
 }
 
 test "a missed fact comes back after the others" {
-  var session = Session.new(Progress.new(), facts_of("7x8 3+4 5x5"), 5s)
+  var session = begin(Progress.new(), facts_of("7x8 3+4 5x5"))
   expect session.play([:wrong, :fast, :slow, :slow]) == facts_of("7x8 3+4 5x5 7x8")
   expect session.question() is none
 }
 
 test "a miss at the very end waits for the next session, and doesn't open it" {
-  var first = Session.new(Progress.new(), facts_of("3+4 7x8"), 5s)
+  var first = begin(Progress.new(), facts_of("3+4 7x8"))
   _ = first.play([:fast, :wrong])
   expect first.question() is none
 
-  var second = Session.new(first.progress, facts_of("7x8 3+4"), 5s)
+  var second = begin(first.progress, facts_of("7x8 3+4"))
   expect second.play([:fast, :fast]) == facts_of("3+4 7x8")
 }
 
@@ -44,7 +52,7 @@ test "if only the last miss is due, the unrelated fact that's due soonest goes f
   }
 
   progress.record(fact("7x8"), :wrong)
-  var session = Session.new(progress, facts_of("7x8 8x7 5x5 3+4"), 5s)
+  var session = begin(progress, facts_of("7x8 8x7 5x5 3+4"), each(none, 2))
   expect session.play([:fast, :fast]) == facts_of("3+4 7x8")
   expect session.question() is none
 }
@@ -54,7 +62,7 @@ test "many sessions follow a model of the spec" (seed: Int) {
   var listed = rng.sample(facts_of("1x2 2x1 1+2 2+1 7x8 8x7 5x5 9+9"), rng.between(2, 8))
   for _ in 0..30 {
     rng.shuffle(edit listed)
-    var session = Session.new(progress, listed, 5s)
+    var session = begin(progress, listed)
     expected.begin_session(listed.map(one => "{one}"))
 
     // Now and then the child stops early.
@@ -69,5 +77,33 @@ test "many sessions follow a model of the spec" (seed: Int) {
 
     progress = session.progress
     for one in listed { expect progress.card(one).box == expected.box("{one}") }
+  }
+}
+
+test "sessions follow the model while the list and the size change" (seed: Int) {
+  var rng = random.new(seed), progress = Progress.new(), expected = Model.new()
+  var listed = List<Fact>(), size: SessionSize? = none
+  pool = fact_list.parse("time limit: 5\n1..4 x 1..4, 1..2 + 1..2").facts.keys()
+  for run in 0..60 {
+    if run == 0 or rng.chance(0.1) {
+      listed = rng.sample(pool, rng.between(2, pool.size))
+      rng.shuffle(edit listed)
+      size = SessionSize.of(rng.between(1, 6))  // 1 gives none.
+    }
+
+    var session = begin(progress, listed, size)
+    expected.begin_session(listed.map(one => "{one}"), size)
+    while session.question() is some(asked) and not rng.chance(0.05) {
+      expected.check_question("{asked}")
+      verdict = draw_verdict(edit rng)
+      _ = session.answer(asked, answer_for(asked, verdict))
+      expected.answer("{asked}", verdict)
+      expect Set.of(session.due.map(one => "{one}")) == expected.due
+    }
+
+    if session.question() is none { expect expected.is_finished() }
+
+    progress = session.progress
+    for one in pool { expect progress.card(one).box == expected.box("{one}") }
   }
 }
