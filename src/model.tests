@@ -62,6 +62,8 @@ pub fn Model.begin_session(edit self, listed: [Text], session_size: Int? = none)
   @may_borrow = @last_was_wrong and @due.keys() == [@last]
 }
 
+pub fn Model.opening_count(self) -> Int { @due.size + Int(@may_borrow) }
+
 pub fn Model.check_question(self, name: Str) {
   expect @due.has(name) or (@may_borrow and @overdue(name) < 0)
   expect not (@last_was_wrong and name == @last)

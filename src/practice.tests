@@ -65,9 +65,9 @@ fn expected_feedback(name: Str, verdict: Verdict, box: Int) -> Text {
 }
 
 // Plays one run, which may be stopped at any question, and brings the model up to date.
-fn play(edit rng: random.Rng, edit kept: Model, listed: [Text], time_limit: Duration) {
+fn play(edit rng: random.Rng, edit kept: Model, listed: [Text], time_limit: Duration, size: Int?) {
   var child = Child.start(), now = copy kept
-  now.begin_session(listed)
+  now.begin_session(listed, size)
   greeting = child.read_line()
   if now.due.is_empty() {
     expect greeting == "Nothing is due this session. Well done!"
@@ -76,6 +76,7 @@ fn play(edit rng: random.Rng, edit kept: Model, listed: [Text], time_limit: Dura
     return
   }
 
+  expect greeting.starts_with("{now.opening_count()} fact")
   while child.read_line().strip_suffix(" = ?") is some(name) {
     expect listed.has(name)
     now.check_question(name)
@@ -91,35 +92,58 @@ fn play(edit rng: random.Rng, edit kept: Model, listed: [Text], time_limit: Dura
   expect now.is_finished() and child.process.wait_for_exit(1s) == 0
 }
 
-fn check_status(kept: Model, listed: [Text]) {
+fn joined(names: [Text], if_empty: Str) -> Text {
+  if names.is_empty() { if_empty } else { names.join(", ") }
+}
+
+fn check_status(kept: Model, listed: [Text], size: Int? = none) {
   lines = run_command("--dir kid status").stdout.lines().map(line => "{line}")
   for box in 1..=5 {
-    names = listed.filter(name => kept.box(name) == box)
-    expect lines[box - 1].ends_with(
-      ": " + if names.is_empty() { "empty" } else { names.join(", ") }
-    )
+    names =
+      listed.filter(name => kept.box(name) == box and (size is none or not kept.is_waiting(name)))
+    expect lines[box - 1].ends_with(": " + joined(names, "empty"))
   }
 
   var next = copy kept
-  next.begin_session(listed)
-  expect lines[5].starts_with("Due next session: {next.due.size} of {listed.size}.")
+  next.begin_session(listed, size)
+  due = "Due next session: {next.due.size} of {listed.size}."
+  if size is none {
+    expect lines[5].starts_with(due)
+    return
+  }
+
+  expect lines[5]
+    == "Waiting to start: " + joined(listed.filter(name => kept.is_waiting(name)), "none")
+  expect lines[6] == "Next session: " + joined(listed.filter(name => next.due.has(name)), "none")
+  expect lines[7].starts_with("{due} Held over: {next.held_over(listed).size}.")
 }
 
-test "what the child sees follows a model of the spec, run after run" (seed: Int) with scenarios {
+// Each time that the parent changes the list, they choose one of the session sizes.
+fn follow_model(seed: Int, sizes: [Int?]) {
   scenarios.run(main.main, autostart: false, () => {
+    var size: Int? = none
     var rng = random.new(seed), kept = Model.new(), listed = List<Text>(), time_limit = 0s
     for run in 0..14 {
       // Now and then the parent changes the list.
       if run == 0 or rng.chance(0.15) {
         listed = rng.sample(pool, rng.between(2, pool.size))
         time_limit = 1s * rng.between(2, 9)
-        write_list(listed, time_limit)
+        size = sizes[rng.below(sizes.size)]
+        write_list(listed, time_limit, size)
       }
 
-      play(edit rng, edit kept, listed, time_limit)
-      check_status(kept, listed)
+      play(edit rng, edit kept, listed, time_limit, size)
+      check_status(kept, listed, size)
     }
   })
+}
+
+test "what the child sees follows a model of the spec, run after run" (seed: Int) with scenarios {
+  follow_model(seed, [none])
+}
+
+test "it follows the model too while a session size comes and goes" (seed: Int) with scenarios {
+  follow_model(seed, [2, 2, 3, 4, none])
 }
 
 fn saved_progress() -> Text? { read_file("kid/progress.json") }

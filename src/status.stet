@@ -1,19 +1,38 @@
-// Shows the parent which box each fact is in.
+// Shows the parent which box each fact is in, and what the next session holds.
 import ./boxes { BoxNumber }
 import ./fact_list { FactList }
+import ./facts { Fact }
+import ./pacing { standing }
 import ./progress { Progress }
 
 pub fn report(list: FactList, progress: Progress) -> Text {
+  listed = list.facts.keys()
+  boxed = listed.filter(fact => list.session_size is none or progress.has_started(fact))
   var lines = List<Text>()
   for box in 1..=5 {
-    names = list.facts.keys().filter(fact => progress.card(fact).box == box).map(fact => "{fact}")
-    contents = if names.is_empty() { "empty" } else { names.join(", ") }
+    contents = names(boxed.filter(fact => progress.card(fact).box == box)) else "empty"
     lines.push("Box {box} ({how_often(box)}): {contents}")
   }
 
-  due = list.facts.count(fact => progress.is_due(fact))
-  lines.push("Due next session: {due} of {list.facts.size}. Time limit: {list.time_limit}.")
+  picks = pacing.picks(list, progress)
+  due = "Due next session: {picks.size} of {listed.size}."
+  limit = "Time limit: {list.time_limit}."
+  if list.session_size is some(size) {
+    picked = Set.of(picks)
+    waiting = listed.filter(fact => standing(progress, fact) is :waiting)
+    held_over = listed.count(fact => standing(progress, fact) is :review and not picked.has(fact))
+    lines.push("Waiting to start: {names(waiting) else "none"}")
+    lines.push("Next session: {names(listed.filter(fact => picked.has(fact))) else "none"}")
+    lines.push("{due} Held over: {held_over}. {limit} Session size: {size}.")
+  } else {
+    lines.push("{due} {limit}")
+  }
+
   lines.join("\n")
+}
+
+fn names(listed: [Fact]) -> Text? {
+  if listed.is_empty() { none } else { listed.map(fact => "{fact}").join(", ") }
 }
 
 fn how_often(box: BoxNumber) -> Text {
