@@ -17,6 +17,10 @@ pub const starter = """
   # How long an answer may take and still move its fact up a box.
   time limit: 6 seconds
 
+  # How many facts a session picks, from 2 to 1000. New facts wait for room, in the order below.
+  # Without this line, each session asks every fact that's new or due.
+  session size: 20
+
   # The facts to practice, on their own lines or between commas. Use + to add, and x to multiply.
   # Use whole numbers of up to nine digits, and leave out the answers.
   # A fact and its turnaround, such as 7 x 8 and 8 x 7, are a family, and are asked apart.

@@ -9,7 +9,7 @@ fn mistakes(text: Str) -> List<Text> {
 
 test "the starter list is valid" {
   list = parse(starter)
-  expect list.time_limit == 6s and list.facts.size == 14
+  expect list.time_limit == 6s and list.session_size == 20 and list.facts.size == 14
 }
 
 test "comments, blank lines, spare commas and Windows habits are allowed" {

@@ -95,14 +95,17 @@ test "with no list yet, the starter list is practiced" with scenarios {
   with_list(one_family, () => {
     write_file("ann/note.txt", "Ann's folder\n")
     folder = each("--dir ann", "HOME=/home/new")
+    all_facts = "3 + 4, 4 + 3, 5 + 8, 8 + 5, 6 + 7, 7 + 6, 9 + 9, "
+      + "2 × 6, 6 × 2, 3 × 4, 4 × 3, 7 × 8, 8 × 7, 5 × 5"
     expect run_command("{folder} status").stdout.lines() == [
-      "Box 1 (every session): 3 + 4, 4 + 3, 5 + 8, 8 + 5, 6 + 7, 7 + 6, 9 + 9, "
-        + "2 × 6, 6 × 2, 3 × 4, 4 × 3, 7 × 8, 8 × 7, 5 × 5",
+      "Box 1 (every session): empty",
       "Box 2 (every session): empty",
       "Box 3 (every 3 sessions): empty",
       "Box 4 (every 6 sessions): empty",
       "Box 5 (every 12 sessions): empty",
-      "Due next session: 14 of 14. Time limit: 6s.",
+      "Waiting to start: {all_facts}",
+      "Next session: {all_facts}",
+      "Due next session: 14 of 14. Held over: 0. Time limit: 6s. Session size: 20.",
     ]
     expect run_command(folder).stdout.starts_with("14 facts")
   })
