@@ -1,5 +1,5 @@
 // Which facts a session takes on, so that a long list gives sessions of a steady length.
-import ./fact_list { FactList, SessionSize }
+import ./fact_list { FactList }
 import ./facts { Fact }
 import ./progress { Progress }
 
@@ -8,28 +8,119 @@ pub type Standing = waiting | low | review | resting
 
 // Where a fact stands if the list has a session size.
 pub fn standing(progress: Progress, fact: Fact) -> Standing {
+  claim (result is :waiting) == not progress.has_started(fact)
+  claim (result is :low) == (progress.has_started(fact) and progress.card(fact).box <= 2)
+  claim (result is :review) == (progress.card(fact).box >= 3 and progress.is_due(fact))
+
   if not progress.has_started(fact) { return :waiting }
   if progress.card(fact).box <= 2 { return :low }
   if progress.is_due(fact) { :review } else { :resting }
 }
 
-// Returns the facts that are due in the next session.
-pub fn picks(list: FactList, progress: Progress) -> List<Fact> {
-  listed = list.facts.keys()
-  size = list.session_size else return listed.filter(fact => progress.is_due(fact))
-  fill(listed, progress, size)
+spec fn count_of(facts: [Fact], progress: Progress, wanted: Standing) -> Int {
+  facts.count(fact => standing(progress, fact) == wanted)
 }
 
-fn fill(listed: [Fact], progress: Progress, size: SessionSize) -> List<Fact> {
-  low = listed.filter(fact => standing(progress, fact) is :low)
-  waiting = listed.filter(fact => standing(progress, fact) is :waiting)
+// More than the size is only picked if it's just the low boxes and at most one review.
+spec fn keeps_to_size(picked: [Fact], progress: Progress, size: Int) -> Bool {
+  picked.size <= size
+    or (count_of(picked, progress, :waiting) == 0 and count_of(picked, progress, :review) <= 1)
+}
 
-  // The sort is stable, so ties stay in list order.
-  var reviews = listed.filter(fact => standing(progress, fact) is :review)
-  reviews.sort_by(fact => (-progress.card(fact).overdue, progress.card(fact).box))
+// No review is picked while one that's longer overdue, or as long and in a lower box, is held over.
+spec fn is_fair(picked: [Fact], listed: [Fact], progress: Progress) -> Bool {
+  every taken in picked {
+    every held in listed {
+      if standing(progress, taken) is :review
+          and standing(progress, held) is :review
+          and not picked.has(held) {
+        progress.card(taken).overdue > progress.card(held).overdue
+          or (progress.card(taken).overdue == progress.card(held).overdue
+            and progress.card(taken).box <= progress.card(held).box)
+      }
+    }
+  }
+}
+
+// Returns the facts that are due in the next session.
+pub fn picks(list: FactList, progress: Progress) -> List<Fact> {
+  // No fact is picked twice, or while it rests. With no size, all the others are picked.
+  claim result.all_distinct(fact => fact)
+  claim every fact in result { list.facts.has(fact) and progress.is_due(fact) }
+  claim if list.session_size is none {
+    every fact in list.facts.keys() {
+      if progress.is_due(fact) { result.has(fact) }
+    }
+  }
+
+  // Pacing drops nothing that the child has started.
+  claim every fact in list.facts.keys() {
+    if standing(progress, fact) is :low { result.has(fact) }
+  }
+
+  claim is_fair(result, list.facts.keys(), progress)
+  claim if list.facts.keys().any(fact => standing(progress, fact) is :review) {
+    result.any(fact => standing(progress, fact) is :review)
+  }
+
+  // A session keeps to the size, but leaves nothing out while it has room.
+  claim if list.session_size is some(size) { keeps_to_size(result, progress, size) }
+  claim if list.session_size is some(size) and result.size < size {
+    every fact in list.facts.keys() {
+      if progress.is_due(fact) { result.has(fact) }
+    }
+  }
+
+  // Reviews can't block new work.
+  claim if list.facts.keys().all(fact => standing(progress, fact) is not :low)
+      and list.facts.keys().first_where(fact => standing(progress, fact) is :waiting)
+        is some(first) {
+    result.has(first)
+  }
+
+  listed = list.facts.keys()
+  size = list.session_size else return listed.filter(fact => progress.is_due(fact))
+  low = with_standing(listed, progress, :low)
+  waiting = with_standing(listed, progress, :waiting)
 
   // If the low boxes are empty, one place is kept so that reviews can't block new work.
   kept = if low.is_empty() and not waiting.is_empty() { 1 } else { 0 }
-  reviews.truncate(max(size - low.size - kept, 1))
-  low + reviews + waiting.first_items(max(size - low.size - reviews.size, 0))
+  reviews = first_reviews(listed, progress, max(size - low.size - kept, 1))
+  starting = waiting.first_items(max(size - low.size - reviews.size, 0))
+  prove every fact in starting { waiting.has(fact) }
+  prove starting.all_distinct(fact => fact)
+  prove (low + reviews).all_distinct(fact => fact)
+  prove count_of(low, progress, :review) == 0 and count_of(low, progress, :waiting) == 0
+  prove count_of(reviews, progress, :waiting) == 0
+  prove count_of(starting, progress, :review) == 0
+  prove if kept == 1 { starting.size > 0 and starting[0] == waiting[0] }
+  low + reviews + starting
+}
+
+pub fn with_standing(listed: [Fact], progress: Progress, wanted: Standing) -> List<Fact> {
+  claim every fact: Fact {
+    result.has(fact) == (listed.has(fact) and standing(progress, fact) == wanted)
+  }
+
+  claim if listed.all_distinct(fact => fact) { result.all_distinct(fact => fact) }
+  claim result.first() == listed.first_where(fact => standing(progress, fact) == wanted)
+
+  listed.filter(fact => standing(progress, fact) == wanted)
+}
+
+// Returns as many reviews as there's room for, in the order of their turn.
+fn first_reviews(listed: [Fact], progress: Progress, room: Int) -> List<Fact> {
+  require room >= 1
+  claim result.size <= room and is_fair(result, listed, progress)
+  claim every fact in result { listed.has(fact) and standing(progress, fact) is :review }
+  claim if listed.all_distinct(fact => fact) { result.all_distinct(fact => fact) }
+  claim every fact in listed {
+    if standing(progress, fact) is :review { result.has(fact) or result.size == room }
+  }
+
+  // The sort is stable, so ties stay in list order.
+  var reviews = with_standing(listed, progress, :review)
+  reviews.sort_by(fact => (-progress.card(fact).overdue, progress.card(fact).box))
+  reviews.truncate(room)
+  reviews
 }

@@ -1,4 +1,5 @@
 import json
+import ./fact_list { SessionSize }
 import ./helpers { facts_of }
 
 // Reads cards such as "1x1:3:2", which is in box 3, and 2 sessions overdue. "1x1:3" is resting.

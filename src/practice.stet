@@ -83,7 +83,7 @@ pub fn run(home: Home) {
   var picked = pacing.picks(list, progress), rng = random.new(Random.bytes(8).load_le64(0))
   rng.shuffle(edit picked)
 
-  // The list's order breaks ties for the fact that's asked ahead of a lone miss.
+  // This leaves it to chance which of equal facts is asked ahead of a lone miss.
   var listed = list.facts.keys()
   rng.shuffle(edit listed)
 
@@ -100,6 +100,13 @@ pub fn run(home: Home) {
 
   var verdicts = List<Verdict>()
   while session.question() is some(fact) {
+    // The proof that each answer builds on the last needs a long search without this.
+    invariant if Session.answer called {
+      last Session.answer(answered, _, _) returned _ and identical(session, answered)
+    } else {
+      last Session.new returned begun and identical(session, begun)
+    }
+
     answer = ask(fact) else break
     box_before = session.progress.card(fact).box
     verdict = session.answer(fact, answer)

@@ -2,7 +2,7 @@
 import ./boxes { BoxNumber }
 import ./fact_list { FactList }
 import ./facts { Fact }
-import ./pacing { standing }
+import ./pacing
 import ./progress { Progress }
 
 pub fn report(list: FactList, progress: Progress) -> Text {
@@ -19,8 +19,8 @@ pub fn report(list: FactList, progress: Progress) -> Text {
   limit = "Time limit: {list.time_limit}."
   if list.session_size is some(size) {
     picked = Set.of(picks)
-    waiting = listed.filter(fact => standing(progress, fact) is :waiting)
-    held_over = listed.count(fact => standing(progress, fact) is :review and not picked.has(fact))
+    waiting = pacing.with_standing(listed, progress, :waiting)
+    held_over = pacing.with_standing(listed, progress, :review).count(fact => not picked.has(fact))
     lines.push("Waiting to start: {names(waiting) else "none"}")
     lines.push("Next session: {names(listed.filter(fact => picked.has(fact))) else "none"}")
     lines.push("{due} Held over: {held_over}. {limit} Session size: {size}.")
