@@ -52,3 +52,15 @@ done
 } > kid/facts.txt
 yes 0 | head -n 100 | "$PROGRAM" --dir kid > out
 grep -qx '100 right and fast, 0 right but slow, 0 missed. 99,900 facts left for next time.' out
+
+# Ten of the largest tables, with the largest session size.
+mkdir sam
+{
+  echo 'time limit: 60'
+  echo 'session size: 1000'
+  seq 10 | sed 's/.*/0 x &0000..&9999/'
+} > sam/facts.txt
+yes 0 | head -n 100 | "$PROGRAM" --dir sam > out
+grep -qx '100 right and fast, 0 right but slow, 0 missed. 900 facts left for next time.' out
+"$PROGRAM" --dir sam status > out
+grep -qx 'Due next session: 1000 of 100000. Held over: 0. Time limit: 60s. Session size: 1000.' out
