@@ -10,18 +10,19 @@ Arithmetic practice at the terminal, for a child who is learning addition and mu
 
 Build it with `stet build -o tmp/drill`, and put that file on your PATH.
 
-    drill edit         # the parent changes the facts and the time limit, in $VISUAL or $EDITOR
+    drill edit         # the parent changes the facts, the time limit and the session size, in $VISUAL or $EDITOR
     drill              # the child practices, and can stop with q, Ctrl-C or Ctrl-D
-    drill status       # shows which box each fact is in
+    drill status       # shows which box each fact is in, and what's due next
     drill --dir sam    # any command can use another folder, such as one for each child
 
 To start a new child, run `drill --dir sam edit`, which makes the folder. Practice and status refuse a `--dir` that doesn't exist.
 
 The editor has to wait until you close the file, so use `code --wait` and not plain `code`, which gets "Nothing was changed." It should save as UTF-8.
 
-The list looks like this. Until you save one, a starter list of 14 facts is used.
+The list looks like this. Until you save one, a starter list of 14 facts is used, with a session size of 20.
 
     time limit: 6 seconds
+    session size: 20
     7 x 8, 8 x 7    # a family, so these are asked apart
     3 + 4
     9 + 9
@@ -33,17 +34,33 @@ The list is facts.txt, which you can also edit directly, and the boxes are in pr
 
 The folder may be a symbolic link, and either file may be a link to another file inside it. A link that leads out of the folder is refused, so to give two children the same list, copy it.
 
+## Pacing
+
+Without a session size, each session asks every fact that's new or due. With one, from 2 to 1000, you can list the year's work at once. A fact that has never been answered is then *waiting*, and each session picks:
+
+1. Every fact in box 1 or 2, even beyond the size.
+2. If there's none, the first waiting fact.
+3. *Reviews*, which are facts in boxes 3 to 5 whose rest is over: as many as fit, but always one if there's any. The longest overdue goes first, then the lower box, then list order. The others are *held over*, and keep their boxes.
+4. Waiting facts, in list order, for any room that's left.
+
+Only the picked facts are due in that session. A missed one is asked again, so there can be more questions than facts. `drill status` lists what's waiting and what the next session will pick, and counts what's held over.
+
 ## What's proved
 
 These hold for the code that runs a session, whatever the list, the saved boxes and the answers:
 - An answer moves its own fact as described above, and no other fact. A box is always from 1 to 5.
 - A fact that was just missed is never the next question.
 - Two facts of a family only come back to back when no third fact is due.
-- Every listed fact in box 1 or 2 is due in every session, and stays due until it's answered right. The questions only run out when nothing is due but the fact that was just missed.
-- A fact in box 3, 4 or 5 rests after an answer. It gets one session closer to being due with each session, and rests for at most 11. It can be asked early, but only if all that's due is the fact that was just missed.
+- Every listed fact in box 1 or 2 is due in every session, unless there's a session size and it's still waiting. A due fact stays due until it's answered right. The questions only run out when nothing is due but the fact that was just missed.
+- A fact in box 3, 4 or 5 rests after an answer. It gets one session closer to the end of its rest with each session, and rests for at most 11. It can be asked early, but only if all that's due is the fact that was just missed.
+- Once its rest is over, each session makes a fact one more overdue, listed or not, until it's answered. A fact stops waiting when it's answered, in no other way, and for good.
+- Without a session size, every listed fact that isn't resting is picked.
+- A session never picks more facts than the size, unless they're just those in boxes 1 and 2 and at most one review. It only picks fewer if all the others are resting.
+- If there's any review, one is picked. None is picked while one that's longer overdue, or as long and in a lower box, is held over.
+- If boxes 1 and 2 are empty, the first waiting fact is picked.
 
 These hold for the command that practices:
-- A session gets every fact of the list that was read, that list's time limit, and the boxes that were read. A list is only accepted with two facts or more, and the boxes only start afresh if their file is missing.
+- A session gets every fact of the list that was read, that list's time limit, the boxes that were read, and the facts that are picked from that list and those boxes. A list is only accepted with two facts or more, and the boxes only start afresh if their file is missing.
 - The question that's handed to the line editor is the session's next one, and the answer is judged against that same fact.
 - The number that's judged is the one on the typed line, with its sign. Its time is measured from before the question was first asked until after that line was read, by both the monotonic clock and the date, and the longer time counts.
 - The child is only told how an answer went once a durable save of its boxes has succeeded. No save in a session puts back older boxes, and a session with nothing due is saved too.
@@ -60,7 +77,8 @@ Only practice saves the boxes, and only an edit saves the list or makes a folder
 
 ## What's only tested
 
-- Which facts, time limit and mistakes are read from the list's text.
+- Which facts, time limit, session size and mistakes are read from the list's text, including the facts that a range gives.
+- That reviews fill the room before waiting facts do, and that list order settles ties between reviews and which further waiting facts start.
 - Showing the question and reading the line, at a terminal or through a pipe, and the wording of all that's printed.
 - That saved boxes read back the same, and last through kills, power cuts, a full disk and two commands at once. A simulated child plays run after run against a model of the spec, knowing only what's printed.
 - The exact intervals in the table, that each session has a new order, and that time counts while the computer sleeps.
