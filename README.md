@@ -56,7 +56,7 @@ These hold for the code that runs a session, whatever the list, the saved boxes 
 - Once its rest is over, each session makes a fact one more overdue, listed or not, until it's answered. A fact stops waiting when it's answered, in no other way, and for good.
 - Without a session size, every listed fact that isn't resting is picked.
 - A session never picks more facts than the size, unless they're just those in boxes 1 and 2 and at most one review. It only picks fewer if all the others are resting.
-- If there's any review, one is picked. None is picked while one that's longer overdue, or as long and in a lower box, is held over.
+- If there's any review, at least one is picked. None is picked while one that's longer overdue, or as long and in a lower box, is held over.
 - If boxes 1 and 2 are empty, the first waiting fact is picked.
 
 These hold for the command that practices:
