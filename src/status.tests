@@ -123,7 +123,7 @@ test "an entry that's too large stops the command, and its line is named" with s
   })
 }
 
-test "the fact that's asked ahead of a lone miss isn't a pick" with scenarios {
+test "the fact that's asked ahead of a lone miss is counted, but isn't a pick" with scenarios {
   progress = """
     \{"cards": \{"7 × 8": \{"box": 1}, "3 + 4": \{"box": 4}},
     "previous": \{"fact": "7 × 8", "was_wrong": true}}
@@ -134,6 +134,8 @@ test "the fact that's asked ahead of a lone miss isn't a pick" with scenarios {
       "Next session: 7 × 8",
       "Due next session: 1 of 2. Held over: 0. Time limit: 6s. Session size: 2.",
     ]
+    expect printed("", "q\n").last()
+      == "0 right and fast, 0 right but slow, 0 missed. 2 facts left for next time."
     expect printed("", "7\n56\n")[..4] == [
       "2 facts to practice. Try to answer each within 6s. Type q to stop.",
       "3 + 4 = ?",
