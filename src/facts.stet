@@ -41,6 +41,13 @@ pub fn Fact.is_related(self, other: Fact) -> Bool {
     and max(@left, @right) == max(other.left, other.right)
 }
 
+// The other fact of its family. A double such as 6 × 6 has none.
+pub fn Fact.turnaround(self) -> Fact? {
+  claim every other: Fact { (result == other) == (other != self and @is_related(other)) }
+
+  if @left == @right { none } else { Fact { left: @right, operation: @operation, right: @left } }
+}
+
 // Few keyboards have a key for ×.
 const spellings: List<(Text, Operation)> = [
   ("+", :plus),

@@ -30,3 +30,9 @@ test "a family is the same sum in either order" {
   expect not fact("7 x 8").is_related(fact("7 x 9"))
   expect not fact("2 x 6").is_related(fact("3 x 4"))
 }
+
+test "a turnaround keeps the sign, and a double has none" {
+  expect fact("3 x 7").turnaround() == fact("7 x 3")
+  expect fact("7 + 0").turnaround() == fact("0 + 7")
+  expect fact(each("6 x 6", "0 + 0")).turnaround() is none
+}

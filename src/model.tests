@@ -27,11 +27,23 @@ pub fn Model.held_over(self, listed: [Text]) -> List<Text> {
   listed.filter(name => @box(name) >= 3 and @overdue(name) >= 0 and not @due.has(name))
 }
 
+// Picks a waiting fact, and its turnaround too, while there are fewer picks than `places`.
+fn Model.start(edit self, name: Str, waiting: [Text], places: Int) {
+  if @due.size < places { @due.add(name) }
+  for other in waiting {
+    if is_turnaround(other, name) and @due.size < places { @due.add(other) }
+  }
+}
+
 // The ticket's four steps, a fact at a time.
 fn Model.pick(edit self, listed: [Text], size: Int) {
   waiting = listed.filter(name => @is_waiting(name))
   @due = Set.of(listed.filter(name => not @is_waiting(name) and @box(name) <= 2))
-  if @due.size == 0 and waiting.size > 0 { @due.add(waiting[0]) }
+
+  // A review always gets a place, and no waiting fact is picked beyond the size.
+  if @due.size == 0 and waiting.size > 0 {
+    @start(waiting[0], waiting, if @held_over(listed).is_empty() { size } else { size - 1 })
+  }
 
   var has_review = false
   while @due.size < size or not has_review {
@@ -46,9 +58,7 @@ fn Model.pick(edit self, listed: [Text], size: Int) {
     has_review = true
   }
 
-  for name in waiting {
-    if @due.size < size { @due.add(name) }
-  }
+  for name in waiting { @start(name, waiting, size) }
 }
 
 pub fn Model.begin_session(edit self, listed: [Text], session_size: Int? = none) {
@@ -88,6 +98,8 @@ pub fn Model.is_finished(self) -> Bool {
 }
 
 fn family(name: Str) -> List<Str> { name.words().list().sorted() }
+
+fn is_turnaround(one: Str, other: Str) -> Bool { one != other and family(one) == family(other) }
 
 // Most answers are fast, so that facts reach the high boxes.
 pub fn draw_verdict(edit rng: random.Rng) -> Verdict {

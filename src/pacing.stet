@@ -83,17 +83,23 @@ pub fn picks(list: FactList, progress: Progress) -> List<Fact> {
   low = with_standing(listed, progress, :low)
   waiting = with_standing(listed, progress, :waiting)
 
-  // If the low boxes are empty, one place is kept so that reviews can't block new work.
-  kept = if low.is_empty() and not waiting.is_empty() { 1 } else { 0 }
+  // If the low boxes are empty, places are kept for the first waiting fact and its turnaround, so
+  // that reviews can't block new work.
+  kept = if low.is_empty() and waiting.first() is some(first) {
+    if waiting_turnaround(first, list, progress) is none { 1 } else { 2 }
+  } else {
+    0
+  }
+
   reviews = first_reviews(listed, progress, max(size - low.size - kept, 1))
-  starting = waiting.first_items(max(size - low.size - reviews.size, 0))
+  starting = first_to_start(waiting, list, progress, max(size - low.size - reviews.size, 0))
   prove every fact in starting { waiting.has(fact) }
   prove starting.all_distinct(fact => fact)
   prove (low + reviews).all_distinct(fact => fact)
   prove count_of(low, progress, :review) == 0 and count_of(low, progress, :waiting) == 0
   prove count_of(reviews, progress, :waiting) == 0
   prove count_of(starting, progress, :review) == 0
-  prove if kept == 1 { starting.size > 0 and starting[0] == waiting[0] }
+  prove if kept >= 1 { starting.size > 0 and starting[0] == waiting[0] }
   low + reviews + starting
 }
 
@@ -123,4 +129,29 @@ fn first_reviews(listed: [Fact], progress: Progress, room: Int) -> List<Fact> {
   reviews.sort_by(fact => (-progress.card(fact).overdue, progress.card(fact).box))
   reviews.truncate(room)
   reviews
+}
+
+// Returns as many of the facts in line as there's room for, each followed by its turnaround. The
+// size comes first, so a fact that takes the last place starts alone.
+fn first_to_start(line: [Fact], list: FactList, progress: Progress, room: Size) -> List<Fact> {
+  var starting = List<Fact>()
+  for fact in line {
+    if starting.size == room { break }
+    starting.push_unique(fact)
+    if starting.size < room and waiting_turnaround(fact, list, progress) is some(turnaround) {
+      starting.push_unique(turnaround)
+    }
+  }
+
+  starting
+}
+
+// Returns the fact's turnaround, if that's listed and waiting.
+fn waiting_turnaround(fact: Fact, list: FactList, progress: Progress) -> Fact? {
+  turnaround = try fact.turnaround()
+  if list.facts.has(turnaround) and not progress.has_started(turnaround) {
+    turnaround
+  } else {
+    none
+  }
 }

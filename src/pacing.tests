@@ -13,15 +13,11 @@ fn progress_of(cards: Str) -> Progress {
   json.decode_saved<Progress>("\{\"cards\":\{{members.join(",")}}}")
 }
 
-// Returns the picks from 1 × 1 to 1 × 6, in that order.
-fn picked(size: SessionSize?, cards: Str) -> List<Fact> {
-  list = FactList {
-    time_limit: 5s,
-    session_size: size,
-    facts: Set.of(facts_of("1x1 1x2 1x3 1x4 1x5 1x6")),
-  }
-
-  picks(list, progress_of(cards)).sorted_by(fact => fact.right)
+// Returns the picks in list order.
+fn picked(size: SessionSize?, cards: Str, listed: Str = "1x1 1x2 1x3 1x4 1x5 1x6") -> List<Fact> {
+  in_order = facts_of(listed)
+  list = FactList { time_limit: 5s, session_size: size, facts: Set.of(in_order) }
+  picks(list, progress_of(cards)).sorted_by(fact => in_order.find(fact) else panic("not listed"))
 }
 
 test "with no size, all that isn't resting is picked" {
@@ -55,4 +51,28 @@ test "the longest overdue goes first, then the lower box, then list order" {
 
 test "a fact that's off the list takes no room" {
   expect picked(2, "9x9:1 8x8:3:9 1x1:3:0 1x2:3:0") == facts_of("1x1 1x3")
+}
+
+test "a turnaround takes one place, wherever it is in the list" {
+  listed = "2x3 4x5 6x6 3x2 7x7 5x4"
+  expect picked(2, "", listed) == facts_of("2x3 3x2")
+  expect picked(4, "", listed) == facts_of("2x3 4x5 3x2 5x4")
+  expect picked(6, "", listed) == facts_of(listed)
+}
+
+test "a turnaround that's off the list or resting isn't picked, and has no place kept" {
+  expect picked(3, "1x1:3:0 2x2:3:0", "3x7 7+3 1x1 2x2") == facts_of("3x7 1x1 2x2")
+  expect picked(3, "1x1:3:0 2x2:3:0 7x3:3", "3x7 7x3 1x1 2x2") == facts_of("3x7 1x1 2x2")
+}
+
+test "a fact that takes the last place starts alone, so the size is kept" {
+  expect picked(3, "", "2x3 4x5 6x6 3x2 5x4") == facts_of("2x3 4x5 3x2")
+  expect picked(2, "1x1:1", "1x1 2x3 6x6 3x2") == facts_of("1x1 2x3")
+}
+
+test "if boxes 1 and 2 are empty, a turnaround goes ahead of every review but the first" {
+  (cards, listed) = ("1x1:3:0 2x2:3:0 3x3:3:0", "1x1 2x2 3x3 7x8 9x9 8x7")
+  expect picked(2, cards, listed) == facts_of("1x1 7x8")
+  expect picked(3, cards, listed) == facts_of("1x1 7x8 8x7")
+  expect picked(4, cards, listed) == facts_of("1x1 2x2 7x8 8x7")
 }

@@ -157,3 +157,40 @@ test "a fact grows overdue while it's off the list and there's no size" with sce
     expect printed("status")[6] == "Next session: 1 + 3, 1 + 4"
   })
 }
+
+test "a table's facts start with their turnarounds, and are shown in list order" with scenarios {
+  with_files("session size: 5\n2..4 x 2..4", `{}`, () => {
+    expect printed("status") == status_of(["empty"; 5], [
+      "Waiting to start: 2 × 2, 2 × 3, 2 × 4, 3 × 2, 3 × 3, 3 × 4, 4 × 2, 4 × 3, 4 × 4",
+      "Next session: 2 × 2, 2 × 3, 2 × 4, 3 × 2, 4 × 2",
+      "Due next session: 5 of 9. Held over: 0. Time limit: 6s. Session size: 5.",
+    ])
+  })
+}
+
+test "the same numbers with another sign aren't a turnaround" with scenarios {
+  with_files("session size: 3\n3 + 4, 5 x 6, 4 x 3, 6 + 5, 6 x 5", `{}`, () => {
+    expect printed("status") == status_of(["empty"; 5], [
+      "Waiting to start: 3 + 4, 5 × 6, 4 × 3, 6 + 5, 6 × 5",
+      "Next session: 3 + 4, 5 × 6, 6 × 5",
+      "Due next session: 3 of 5. Held over: 0. Time limit: 6s. Session size: 3.",
+    ])
+  })
+}
+
+test "reviews are fitted in after the first waiting fact and its turnaround" with scenarios {
+  progress = """
+    \{"cards": \{"6 × 6": \{"box": 5, "sat_out": 11}, "7 × 7": \{"box": 5, "sat_out": 11},
+    "8 × 8": \{"box": 4, "sat_out": 5}}, "previous": \{"fact": "7 × 7", "was_wrong": false}}
+    """
+  with_files("session size: 4\n6 x 6, 7 x 7, 8 x 8\n7 x 8, 9 x 9, 8 x 7", progress, () => {
+    expect printed("status") == status_of(
+      ["empty", "empty", "empty", "8 × 8", "6 × 6, 7 × 7"],
+      [
+        "Waiting to start: 7 × 8, 9 × 9, 8 × 7",
+        "Next session: 6 × 6, 8 × 8, 7 × 8, 8 × 7",
+        "Due next session: 4 of 6. Held over: 1. Time limit: 6s. Session size: 4.",
+      ],
+    )
+  })
+}
