@@ -17,7 +17,9 @@ pub const starter = """
   # How long an answer may take and still move its fact up a box.
   time limit: 6 seconds
 
-  # How many facts a session picks, from 2 to 1000. New facts wait for room, in the order below.
+  # How many facts a session picks, from 2 to 1000. New facts wait for room. Those whose turnaround
+  # has been answered start first, and then the others, each group in the order below. A new fact
+  # brings its turnaround along, if that's listed and new too, and there's room for both.
   # Without this line, each session asks every fact that's new or due.
   session size: 20
 

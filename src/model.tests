@@ -37,7 +37,8 @@ fn Model.start(edit self, name: Str, waiting: [Text], places: Int) {
 
 // The ticket's four steps, a fact at a time.
 fn Model.pick(edit self, listed: [Text], size: Int) {
-  waiting = listed.filter(name => @is_waiting(name))
+  var waiting = listed.filter(name => @is_waiting(name))
+  waiting.sort_by(name => not @boxes.any((answered, _) => is_turnaround(answered, name)))
   @due = Set.of(listed.filter(name => not @is_waiting(name) and @box(name) <= 2))
 
   // A review always gets a place, and no waiting fact is picked beyond the size.

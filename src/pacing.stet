@@ -42,6 +42,17 @@ spec fn is_fair(picked: [Fact], listed: [Fact], progress: Progress) -> Bool {
   }
 }
 
+// Whether the other fact of its family has been answered, while it hasn't.
+spec fn is_behind(fact: Fact, progress: Progress) -> Bool {
+  not progress.has_started(fact)
+    and progress.has_started(Fact { ..fact, left: fact.right, right: fact.left })
+}
+
+spec fn first_in_line(listed: [Fact], progress: Progress) -> Fact? {
+  listed.first_where(fact => is_behind(fact, progress))
+    else listed.first_where(fact => standing(progress, fact) is :waiting)
+}
+
 // Returns the facts that are due in the next session.
 pub fn picks(list: FactList, progress: Progress) -> List<Fact> {
   // No fact is picked twice, or while it rests. With no size, all the others are picked.
@@ -73,33 +84,32 @@ pub fn picks(list: FactList, progress: Progress) -> List<Fact> {
 
   // Reviews can't block new work.
   claim if list.facts.keys().all(fact => standing(progress, fact) is not :low)
-      and list.facts.keys().first_where(fact => standing(progress, fact) is :waiting)
-        is some(first) {
+      and first_in_line(list.facts.keys(), progress) is some(first) {
     result.has(first)
   }
 
   listed = list.facts.keys()
   size = list.session_size else return listed.filter(fact => progress.is_due(fact))
   low = with_standing(listed, progress, :low)
-  waiting = with_standing(listed, progress, :waiting)
+  line = waiting_in_line(listed, progress)
 
   // If the low boxes are empty, places are kept for the first waiting fact and its turnaround, so
   // that reviews can't block new work.
-  kept = if low.is_empty() and waiting.first() is some(first) {
+  kept = if low.is_empty() and line.first() is some(first) {
     if waiting_turnaround(first, list, progress) is none { 1 } else { 2 }
   } else {
     0
   }
 
   reviews = first_reviews(listed, progress, max(size - low.size - kept, 1))
-  starting = first_to_start(waiting, list, progress, max(size - low.size - reviews.size, 0))
-  prove every fact in starting { waiting.has(fact) }
+  starting = first_to_start(line, list, progress, max(size - low.size - reviews.size, 0))
+  prove every fact in starting { line.has(fact) }
   prove starting.all_distinct(fact => fact)
   prove (low + reviews).all_distinct(fact => fact)
   prove count_of(low, progress, :review) == 0 and count_of(low, progress, :waiting) == 0
   prove count_of(reviews, progress, :waiting) == 0
   prove count_of(starting, progress, :review) == 0
-  prove if kept >= 1 { starting.size > 0 and starting[0] == waiting[0] }
+  prove if kept >= 1 { starting.size > 0 and starting[0] == line[0] }
   low + reviews + starting
 }
 
@@ -129,6 +139,19 @@ fn first_reviews(listed: [Fact], progress: Progress, room: Int) -> List<Fact> {
   reviews.sort_by(fact => (-progress.card(fact).overdue, progress.card(fact).box))
   reviews.truncate(room)
   reviews
+}
+
+// Returns the waiting facts in the order of their turn: those that are catching up, then the
+// others.
+fn waiting_in_line(listed: [Fact], progress: Progress) -> List<Fact> {
+  waiting = with_standing(listed, progress, :waiting)
+  waiting.filter(fact => is_catching_up(fact, progress))
+    + waiting.filter(fact => not is_catching_up(fact, progress))
+}
+
+// Whether the turnaround of this waiting fact has ever been answered, even if it has left the list.
+fn is_catching_up(fact: Fact, progress: Progress) -> Bool {
+  fact.turnaround() is some(turnaround) and progress.has_started(turnaround)
 }
 
 // Returns as many of the facts in line as there's room for, each followed by its turnaround. The

@@ -76,3 +76,16 @@ test "if boxes 1 and 2 are empty, a turnaround goes ahead of every review but th
   expect picked(3, cards, listed) == facts_of("1x1 7x8 8x7")
   expect picked(4, cards, listed) == facts_of("1x1 2x2 7x8 8x7")
 }
+
+test "facts that are catching up go first, in list order, and the others follow" {
+  (cards, listed) = ("2x9:3 3x9:1 4+9:3", "9x4 5x6 9x3 9x2 2x9 6x5 7x7")
+  expect picked(2, cards, listed) == facts_of("9x3 9x2")
+  expect picked(3, cards, listed) == facts_of("9x4 9x3 9x2")
+  expect picked(5, cards, listed) == facts_of("9x4 5x6 9x3 9x2 6x5")
+}
+
+test "a fact that's catching up has one place kept at most, and otherwise waits for room" {
+  (reviews, listed) = ("1x1:3:0 2x2:3:0 2x9:3 3x9:3", "1x1 2x2 4x4 5x6 6x5 9x3 9x2")
+  expect picked(3, reviews, listed) == facts_of("1x1 2x2 9x3")
+  expect picked(3, "{reviews} 4x4:2", listed) == facts_of("1x1 2x2 4x4")
+}

@@ -194,3 +194,73 @@ test "reviews are fitted in after the first waiting fact and its turnaround" wit
     )
   })
 }
+
+test "a fact whose turnaround has been answered starts ahead of the others" with scenarios {
+  progress = """
+    \{"cards": \{"2 + 2": \{"box": 3}, "2 + 4": \{"box": 1}},
+    "previous": \{"fact": "2 + 2", "was_wrong": false}}
+    """
+  with_files("session size: 4\n2..4 + 2..4", progress, () => {
+    expect printed("status") == status_of(
+      ["2 + 4", "empty", "2 + 2", "empty", "empty"],
+      [
+        "Waiting to start: 2 + 3, 3 + 2, 3 + 3, 3 + 4, 4 + 2, 4 + 3, 4 + 4",
+        "Next session: 2 + 3, 2 + 4, 3 + 2, 4 + 2",
+        "Due next session: 4 of 9. Held over: 0. Time limit: 6s. Session size: 4.",
+      ],
+    )
+  })
+}
+
+test "a fact catches up with a turnaround that has left the list" with scenarios {
+  progress = """
+    \{"cards": \{"2 × 9": \{"box": 2}, "3 × 9": \{"box": 3}, "4 × 4": \{"box": 4, "sat_out": 5}},
+    "previous": \{"fact": "2 × 9", "was_wrong": false}}
+    """
+  with_files("session size: 2\n4 x 4, 5 x 5, 9 x 3, 9 x 2", progress, () => {
+    expect printed("status") == status_of(
+      ["empty", "empty", "empty", "4 × 4", "empty"],
+      [
+        "Waiting to start: 5 × 5, 9 × 3, 9 × 2",
+        "Next session: 4 × 4, 9 × 3",
+        "Due next session: 2 of 4. Held over: 0. Time limit: 6s. Session size: 2.",
+      ],
+    )
+  })
+}
+
+test "a fact that catches up starts from box 1, and its turnaround stays put" with scenarios {
+  progress = """
+    \{"cards": \{"7 × 8": \{"box": 4}, "5 × 5": \{"box": 1}},
+    "previous": \{"fact": "5 × 5", "was_wrong": true}}
+    """
+  with_files("session size: 2\n7 x 8, 5 x 5, 6 x 6, 8 x 7", progress, () => {
+    expect printed("", "56\n25\n") == [
+      "2 facts to practice. Try to answer each within 6s. Type q to stop.",
+      "8 × 7 = ?",
+      "Right! Up to box 2.",
+      "5 × 5 = ?",
+      "Right! Up to box 2.",
+      "2 right and fast, 0 right but slow, 0 missed. All done!",
+    ]
+    expect printed("status") == status_of(
+      ["empty", "5 × 5, 8 × 7", "empty", "7 × 8", "empty"],
+      [
+        "Waiting to start: 6 × 6",
+        "Next session: 5 × 5, 8 × 7",
+        "Due next session: 2 of 4. Held over: 0. Time limit: 6s. Session size: 2.",
+      ],
+    )
+  })
+}
+
+test "a turnaround that had no place is still waiting, and is the next to start" with scenarios {
+  progress = `{"cards": {"5 × 5": {"box": 2}}, "previous": {"fact": "5 × 5", "was_wrong": false}}`
+  with_files("session size: 2\n5 x 5, 7 x 8, 6 x 6, 8 x 7", progress, () => {
+    expect printed("status")[6] == "Next session: 5 × 5, 7 × 8"
+    expect printed("", "56\n25\n").last()
+      == "2 right and fast, 0 right but slow, 0 missed. All done!"
+    expect printed("status")[5..7]
+      == ["Waiting to start: 6 × 6, 8 × 7", "Next session: 7 × 8, 8 × 7"]
+  })
+}
