@@ -48,14 +48,44 @@ spec fn is_behind(fact: Fact, progress: Progress) -> Bool {
     and progress.has_started(Fact { ..fact, left: fact.right, right: fact.left })
 }
 
+spec fn has_behind_first(line: [Fact], progress: Progress) -> Bool {
+  every later in 0..line.size {
+    every earlier in 0..later {
+      if is_behind(line[later], progress) { is_behind(line[earlier], progress) }
+    }
+  }
+}
+
 spec fn first_in_line(listed: [Fact], progress: Progress) -> Fact? {
   listed.first_where(fact => is_behind(fact, progress))
     else listed.first_where(fact => standing(progress, fact) is :waiting)
 }
 
+// Whether the fact is waiting, and so is a listed relative that isn't picked.
+spec fn starts_alone(fact: Fact, picked: [Fact], list: FactList, progress: Progress) -> Bool {
+  other = Fact { ..fact, left: fact.right, right: fact.left }
+  not progress.has_started(fact)
+    and not progress.has_started(other)
+    and list.facts.has(other)
+    and not picked.has(other)
+}
+
+// No other waiting fact is picked while one that's behind its turnaround is left waiting.
+spec fn catches_up_first(picked: [Fact], listed: [Fact], progress: Progress) -> Bool {
+  every taken in picked {
+    every left_out in listed {
+      if not progress.has_started(taken)
+          and is_behind(left_out, progress)
+          and not picked.has(left_out) {
+        is_behind(taken, progress)
+      }
+    }
+  }
+}
+
 // Returns the facts that are due in the next session.
 pub fn picks(list: FactList, progress: Progress) -> List<Fact> {
-  // No fact is picked twice, or while it rests. With no size, all the others are picked.
+  // No fact is picked twice, off the list, or while it rests. With no size, all others are picked.
   claim result.all_distinct(fact => fact)
   claim every fact in result { list.facts.has(fact) and progress.is_due(fact) }
   claim if list.session_size is none {
@@ -82,10 +112,20 @@ pub fn picks(list: FactList, progress: Progress) -> List<Fact> {
     }
   }
 
-  // Reviews can't block new work.
+  // A family starts together, but for one whose first fact takes the session's last place.
+  claim every fact in result {
+    if starts_alone(fact, result, list, progress) {
+      list.session_size == result.size and result.last() == fact
+    }
+  }
+
+  claim catches_up_first(result, list.facts.keys(), progress)
+
+  // Reviews can't block new work, or part its first family unless the size is 2.
   claim if list.facts.keys().all(fact => standing(progress, fact) is not :low)
       and first_in_line(list.facts.keys(), progress) is some(first) {
     result.has(first)
+      and (list.session_size == 2 or not starts_alone(first, result, list, progress))
   }
 
   listed = list.facts.keys()
@@ -144,9 +184,28 @@ fn first_reviews(listed: [Fact], progress: Progress, room: Int) -> List<Fact> {
 // Returns the waiting facts in the order of their turn: those that are catching up, then the
 // others.
 fn waiting_in_line(listed: [Fact], progress: Progress) -> List<Fact> {
+  claim every fact: Fact {
+    result.has(fact) == (listed.has(fact) and not progress.has_started(fact))
+  }
+
+  claim result.first() == first_in_line(listed, progress)
+  claim has_behind_first(result, progress)
+
   waiting = with_standing(listed, progress, :waiting)
-  waiting.filter(fact => is_catching_up(fact, progress))
-    + waiting.filter(fact => not is_catching_up(fact, progress))
+  catching_up = waiting.filter(fact => is_catching_up(fact, progress))
+  others = waiting.filter(fact => not is_catching_up(fact, progress))
+  proof first_behind_is_waiting(listed, progress)
+  prove catching_up.first() == waiting.first_where(fact => is_behind(fact, progress))
+  prove if catching_up.is_empty() { others == waiting }
+  catching_up + others
+}
+
+// Leaving out the facts that have started doesn't change which is the first that's behind.
+proof fn first_behind_is_waiting(listed: [Fact], progress: Progress) {
+  claim listed.first_where(fact => is_behind(fact, progress))
+    == listed
+      .filter(fact => standing(progress, fact) is :waiting)
+      .first_where(fact => is_behind(fact, progress))
 }
 
 // Whether the turnaround of this waiting fact has ever been answered, even if it has left the list.
@@ -157,8 +216,36 @@ fn is_catching_up(fact: Fact, progress: Progress) -> Bool {
 // Returns as many of the facts in line as there's room for, each followed by its turnaround. The
 // size comes first, so a fact that takes the last place starts alone.
 fn first_to_start(line: [Fact], list: FactList, progress: Progress, room: Size) -> List<Fact> {
+  proved require every fact: Fact {
+    line.has(fact) == (list.facts.has(fact) and not progress.has_started(fact))
+  }
+
+  proved require has_behind_first(line, progress)
+
+  claim result.size <= room and result.all_distinct(fact => fact)
+  claim every fact in result { line.has(fact) }
+  claim every fact in line { result.has(fact) or result.size == room }
+  claim if room > 0 { result.first() == line.first() }
+  claim every fact in result {
+    if starts_alone(fact, result, list, progress) { result.size == room and result.last() == fact }
+  }
+
+  claim catches_up_first(result, line, progress)
+
   var starting = List<Fact>()
-  for fact in line {
+  for at, fact in line {
+    invariant starting.size <= room and starting.all_distinct(one => one)
+    invariant every one in starting { line.has(one) }
+    invariant every one in line[..at] { starting.has(one) }
+    invariant starting.first() == line[..at].first()
+    invariant every one in starting {
+      if starts_alone(one, starting, list, progress) {
+        starting.size == room and starting.last() == one
+      }
+    }
+
+    invariant catches_up_first(starting, line, progress)
+
     if starting.size == room { break }
     starting.push_unique(fact)
     if starting.size < room and waiting_turnaround(fact, list, progress) is some(turnaround) {
