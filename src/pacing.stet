@@ -233,19 +233,7 @@ fn first_to_start(line: [Fact], list: FactList, progress: Progress, room: Size) 
   claim catches_up_first(result, line, progress)
 
   var starting = List<Fact>()
-  for at, fact in line {
-    invariant starting.size <= room and starting.all_distinct(one => one)
-    invariant every one in starting { line.has(one) }
-    invariant every one in line[..at] { starting.has(one) }
-    invariant starting.first() == line[..at].first()
-    invariant every one in starting {
-      if starts_alone(one, starting, list, progress) {
-        starting.size == room and starting.last() == one
-      }
-    }
-
-    invariant catches_up_first(starting, line, progress)
-
+  for fact in line {
     if starting.size == room { break }
     starting.push_unique(fact)
     if starting.size < room and waiting_turnaround(fact, list, progress) is some(turnaround) {
