@@ -64,3 +64,18 @@ yes 0 | head -n 100 | "$PROGRAM" --dir sam > out
 grep -qx '100 right and fast, 0 right but slow, 0 missed. 900 facts left for next time.' out
 "$PROGRAM" --dir sam status > out
 grep -qx 'Due next session: 1000 of 100000. Held over: 0. Time limit: 60s. Session size: 1000.' out
+
+# The same with their turnarounds at the far end of the list: 500 families start, and the 100
+# answers start no other fact.
+mkdir pat
+{
+  cat sam/facts.txt
+  seq 10 | sed 's/.*/&0000..&9999 x 0/'
+} > pat/facts.txt
+"$PROGRAM" --dir pat status > out
+{ seq 10000 10499 | sed 's/.*/0 × &/'; seq 10000 10499 | sed 's/$/ × 0/'; } > expected
+sed -n 's/^Next session: //p' out | tr ',' '\n' | sed 's/^ //' | diff expected -
+yes 0 | head -n 100 | "$PROGRAM" --dir pat > out
+grep -qx '100 right and fast, 0 right but slow, 0 missed. 900 facts left for next time.' out
+"$PROGRAM" --dir pat status > out
+[ "$(grep '^Waiting to start: ' out | tr ',' '\n' | wc -l)" -eq 199900 ]
