@@ -39,11 +39,16 @@ The folder may be a symbolic link, and either file may be a link to another file
 Without a session size, each session asks every fact that's new or due. With one, from 2 to 1000, you can list the year's work at once. A fact that has never been answered is then *waiting*, and each session picks:
 
 1. Every fact in box 1 or 2, even beyond the size.
-2. If there's none, the first waiting fact.
+2. If there's none, the first waiting fact in line.
 3. *Reviews*, which are facts in boxes 3 to 5 whose rest is over: as many as fit, but always one if there's any. The longest overdue goes first, then the lower box, then list order. The others are *held over*, and keep their boxes.
-4. Waiting facts, in list order, for any room that's left.
+4. The next waiting facts in line, for any room that's left.
 
-Only the picked facts are due in that session. A missed one is asked again, so there can be more questions than facts. `drill status` lists what's waiting and what the next session will pick, and counts what's held over.
+A fact's *turnaround* is the other fact of its family, as 7 × 3 is for 3 × 7. A double such as 6 × 6 has none. In steps 2 and 4:
+
+- Waiting facts whose turnaround has ever been answered, even if it has left the list, are *catching up*, and are first in line. The others follow, and both groups are in list order.
+- A waiting fact brings its turnaround along, if that's listed and waiting. The turnaround takes a place like any other pick. If there's only one place, the fact starts alone, and once it's answered its turnaround is catching up. At a size of 2, that's also so when a review needs the other place.
+
+Only the picked facts are due in that session. A missed one is asked again, so there can be more questions than facts. `drill status` lists what's waiting and what the next session will pick, both in list order, and counts what's held over.
 
 ## What's proved
 
@@ -57,7 +62,10 @@ These hold for the code that runs a session, whatever the list, the saved boxes 
 - Without a session size, every listed fact that isn't resting is picked.
 - A session never picks more facts than the size, unless they're just those in boxes 1 and 2 and at most one review. It only picks fewer if all the others are resting.
 - If there's any review, at least one is picked. None is picked while one that's longer overdue, or as long and in a lower box, is held over.
-- If boxes 1 and 2 are empty, the first waiting fact is picked.
+- A fact that isn't listed is never picked, so nor is such a turnaround.
+- A waiting fact that's picked comes with its turnaround, if that's listed and waiting. The only exception is one fact at most, in a session that's exactly at its size.
+- No other waiting fact is picked while one that's catching up is left out.
+- If boxes 1 and 2 are empty, the first waiting fact in line is picked. With a size of 3 or more, so is its turnaround, if that's listed and waiting.
 
 These hold for the command that practices:
 - A session gets every fact of the list that was read, that list's time limit, the boxes that were read, and the facts that are picked from that list and those boxes. A list is only accepted with two facts or more, and the boxes only start afresh if their file is missing.
@@ -78,7 +86,7 @@ Only practice saves the boxes, and only an edit saves the list or makes a folder
 ## What's only tested
 
 - Which facts, time limit, session size and mistakes are read from the list's text, including the facts that a range gives.
-- That reviews fill the room before waiting facts do, and that list order settles ties between reviews and which further waiting facts start.
+- That reviews fill the room before waiting facts do, that list order settles ties between reviews and which further waiting facts start, and which fact starts alone when a family doesn't fit.
 - Showing the question and reading the line, at a terminal or through a pipe, and the wording of all that's printed.
 - That saved boxes read back the same, and last through kills, power cuts, a full disk and two commands at once. A simulated child plays run after run against a model of the spec, knowing only what's printed.
 - The exact intervals in the table, that each session has a new order, and that time counts while the computer sleeps.
