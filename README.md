@@ -52,24 +52,27 @@ Only the picked facts are due in that session. A missed one is asked again, so t
 
 ## What's proved
 
+Here a fact is *due* if the session has taken it on, and it hasn't yet been answered right. So facts that are held over or left waiting aren't due. The rules about order go by the questions that were answered, and not one that the child stopped at. From one run to the next, all the rules rely on the saved boxes reading back the same, which is only tested.
+
 These hold for the code that runs a session, whatever the list, the saved boxes and the answers:
 - An answer moves its own fact as described above, and no other fact. A box is always from 1 to 5.
 - A fact that was just missed is never the next question.
 - Two facts of a family only come back to back when no third fact is due.
-- Every listed fact in box 1 or 2 is due in every session, unless there's a session size and it's still waiting. A due fact stays due until it's answered right. The questions only run out when nothing is due but the fact that was just missed.
+- Every listed fact in box 1 or 2 is due in every session, unless there's a session size and it's still waiting.
+- Within a session, a due fact stays due until it's answered right, and the questions only run out when nothing is due but the fact that was just missed. The next session picks afresh, so with a session size it may leave out a review or a waiting fact that wasn't answered.
 - A fact in box 3, 4 or 5 rests after an answer. It gets one session closer to the end of its rest with each session, and rests for at most 11. It can be asked early, but only if all that's due is the fact that was just missed.
 - Once its rest is over, each session makes a fact one more overdue, listed or not, until it's answered. A fact stops waiting when it's answered, in no other way, and for good.
 - Without a session size, every listed fact that isn't resting is picked.
 - A session never picks more facts than the size, unless they're just those in boxes 1 and 2 and at most one review. It only picks fewer if all the others are resting.
 - If there's any review, at least one is picked. None is picked while one that's longer overdue, or as long and in a lower box, is held over.
-- A fact that isn't listed is never picked, so nor is such a turnaround.
+- Only listed facts are picked, and that goes for turnarounds too.
 - A waiting fact that's picked comes with its turnaround, if that's listed and waiting. The only exception is one fact at most, in a session that's exactly at its size.
-- No other waiting fact is picked while one that's catching up is left out.
+- Facts that are catching up are picked before any other waiting fact. They may still wait for room behind the reviews.
 - If boxes 1 and 2 are empty, the first waiting fact in line is picked. With a size of 3 or more, so is its turnaround, if that's listed and waiting.
 
 These hold for the command that practices:
 - A session gets every fact of the list that was read, that list's time limit, the boxes that were read, and the facts that are picked from that list and those boxes. A list is only accepted with two facts or more, and the boxes only start afresh if their file is missing.
-- The question that's handed to the line editor is the session's next one, and the answer is judged against that same fact.
+- The question that's sent to be shown is the session's next one, and the answer is judged against that same fact.
 - The number that's judged is the one on the typed line, with its sign. Its time is measured from before the question was first asked until after that line was read, by both the monotonic clock and the date, and the longer time counts.
 - The child is only told how an answer went once a durable save of its boxes has succeeded. No save in a session puts back older boxes, and a session with nothing due is saved too.
 - Short of an error, it only ends when the questions run out or the child gives no answer. Which keys stop it is only tested.
@@ -87,10 +90,10 @@ Only practice saves the boxes, and only an edit saves the list or makes a folder
 
 - Which facts, time limit, session size and mistakes are read from the list's text, including the facts that a range gives.
 - That reviews fill the room before waiting facts do, that list order settles ties between reviews and which further waiting facts start, and which fact starts alone when a family doesn't fit.
-- Showing the question and reading the line, at a terminal or through a pipe, and the wording of all that's printed.
+- Showing the question and reading the line, at a terminal or through a pipe, and all that's printed, including the verdict and the box that the child is told.
 - That saved boxes read back the same, and last through kills, power cuts, a full disk and two commands at once. A simulated child plays run after run against a model of the spec, knowing only what's printed.
 - The exact intervals in the table, that each session has a new order, and that time counts while the computer sleeps.
 - That a session with no misses doesn't leave a family for the end, unless only two or three facts are due (see NOTES.md).
-- Running the editor, saying where a draft is, keeping an edit in a file through Ctrl-C or a closed window, and refusing an edit if the list changed meanwhile.
+- Running the editor, that it opens on the current list, saying where a draft is, keeping an edit in a file through Ctrl-C or a closed window, and refusing an edit if the list changed meanwhile.
 - The status command, the choice of folder, and refusing one that's missing.
 - Telling which links lead out of the folder.
