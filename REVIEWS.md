@@ -26,3 +26,41 @@ Each of these follows the tickets or NOTES.md, but could hurt a learner. The wor
 4. **At a size of 3, a family that starts together then comes in a block.** With `7 x 8, 8 x 7, 5 x 5, 6 x 6` and no misses, session 1 asked 7 × 8, 5 × 5, 8 × 7, and session 2 asked 5 × 5, 7 × 8, 8 × 7. NOTES.md names this case, but starting together makes it the usual one: 86 of 365 sessions on both tables had a block, against none at a size of 20.
 5. **The fact that's asked ahead of a lone miss climbs without resting.** With `7 x 8, 3 + 4` and 7 × 8 always missed, 3 + 4 went from box 3 to box 5 in two sessions running. Should that extra question move a fact up?
 6. **An edit can damage a comment that isn't UTF-8.** With `# Zoë` saved as Latin-1, an edit that said "Nothing was changed." replaced the ë with U+FFFD in facts.txt.
+
+## 2027-01-07, second review, at 5ba5ea7
+
+Three bugs, all in rare situations, though the first wipes a child's progress. This review looked where the one above didn't. The code is the same, so that one's bug and six cases still stand.
+
+### What was tried
+- About 600 runs of practice and edit, each with a full disk, an I/O error, `kill -9`, SIGINT or SIGHUP injected by strace at one file call. No answer that the child was told of was lost, and neither file was damaged. Only `kill -9` lost an edit.
+- A folder that was renamed, swapped or linked elsewhere during a session, and progress that was removed or restored in one.
+- The usual folder, with HOME and XDG_DATA_HOME unset, empty, relative or linked. About 30 forms of `--dir`, and about 20 ways to write the time limit.
+- Editors that crash, or that empty, move or remove their file, or save it as UTF-16. Ctrl-Z in vim, an edit in the background, a dumb terminal, and output sent to `tee`, a file or a full device.
+- A year of sessions at sizes 10 and 20, for a perfect child, one who's always slow on one fact, and one who stops halfway.
+- Not tried: a real power cut, a sleeping computer, a change of date, or files that the user may not write.
+
+### Bugs
+**1. If the folder's link is switched during a session, one child's progress overwrites another's.**
+- Input: `sam/facts.txt` has `2 + 5, 1 + 6`, and `ann/facts.txt` has `7 x 8, 4 x 14`, each with `time limit: 60`. Ann does two sessions, so both her facts are in box 3. Run `ln -s sam today` and `drill --dir today`. While its first question waits, run `ln -sfn ann today`, as a parent might for Ann's turn. Then answer 7 twice.
+- Right answer: Sam's answers are saved in Sam's folder, or the session stops with an error. Either way Ann's boxes stay. README.md says that the folder may be a link, and rule 6 in NOTES.md says that an answer is kept once it's told.
+- What it did: it said "Right! Up to box 2." twice and exited with 0, with no warning. `ann/progress.json` then held only Sam's cards, so all of Ann's progress was gone, and her status showed both facts in box 1. Sam's folder had no progress at all. The same happens with no link, if `mv sam sam-old; mv ann sam` is run during `drill --dir sam`.
+
+**2. After a late disk error, the parent is told that an edit isn't in use when it is.**
+- Input: a list of `time limit: 60` and `7 x 8, 3 + 4`, and an edit that adds `5 x 5`, with the last sync of the save failing. To get that, run the edit under `strace -f -e inject=fsync:error=EIO:when=4`. It was only seen with an injected fault.
+- Right answer: a message that's true of the list, such as that the edit is in place but may not last a power cut.
+- What it did: it printed "your edit isn't in use, and is kept in k/draft-1.txt" and exited with 1. But facts.txt had been replaced, and status listed 5 × 5. A parent who gives up on the change would believe that the old list still holds.
+
+**3. A list can't be edited in a folder whose name isn't UTF-8.**
+- Input: `drill --dir $'Zo\xeb' edit`, which is Zoë in Latin-1, with a working editor.
+- Right answer: the editor opens, since practice and status work in that folder. Or else the name is refused in the parent's words.
+- What it did: it made the folder, printed "Exec: a child can't be started: a value in env isn't valid UTF-8…" and "the editor failed, so nothing was changed", and never ran the editor. Nothing is lost.
+
+### For the owner to decide
+Each of these follows NOTES.md, but could hurt a user. The worst is first.
+
+1. **One slow fact stops new work too, with no miss at all.** This widens case 1 above. On both tables at a size of 10, a child who was always right, but always slow on 1 + 1, had met 109 of the 200 facts by session 100, and no more by session 365. At a size of 20, the child met them all.
+2. **A miss in box 1 or 2 costs nothing if the retry is right.** With `7 x 8, 3 + 4` and 7 × 8 in box 2, a miss printed "7 × 8 = 56". One question later, with that still on the screen, 56 put it back in box 2, and the next session took it to box 3. Should a retry move a fact up?
+3. **Stopping beats the time limit.** With a limit of 1 second, a child looked at 7 × 8 for 3 seconds, typed q, ran drill again and typed 56. It went up to box 3. Should a question that was stopped at count as slow?
+4. **Rests can be used up in one sitting.** Eleven runs straight after each other took all 14 starter facts to box 5. Seven of them only said "Nothing is due", and still counted. Should at most one session a day count towards a rest?
+5. **Restoring progress while a session is open is silently undone.** A progress.json that was copied in while a question waited was overwritten by the next answer. One that was removed, to start afresh, came back. Should the session stop if that file has changed?
+6. **`kill -9` just after the editor exits does lose the edit,** as NOTES.md warns. At 23 of the points tried, the parent's text was in no file of the folder, and at 9 more it was only in a hidden one. The moment is very short.
