@@ -178,3 +178,30 @@ test "a link that's made while a command waits is refused at the save" with scen
     if command == "edit" { expect read_file("ann/draft-1.txt") == fact_list.starter }
   })
 }
+
+const progress_changed =
+  "drill: the progress in today changed during this session, so that answer wasn't saved\n"
+
+const anns_progress = `{"cards": {"7 × 8": {"box": 3}, "8 × 7": {"box": 3}}}`
+
+fn switch_link(at: Str, target: Str) {
+  main_host().run_function(() => io.remove(system.any_path(at)))
+  link(at, target)
+}
+
+test "switching the folder's link during a session leaves the other child's boxes alone"
+    with scenarios {
+  scenarios.run(main.main, autostart: false, () => {
+    write_file("sam/facts.txt", list)
+    write_file("ann/progress.json", anns_progress)
+    link("today", "sam")
+    child = start_command("--dir today")
+    wait(500ms)
+    switch_link("today", "ann")
+    child.type_text("56\n56\n")
+    code = child.wait_for_exit(1s)
+    expect read_file("ann/progress.json") == anns_progress
+    expect code == 1 and child.stderr() == progress_changed
+    expect child.stdout().lines().size == 2  // The greeting and one question, but no verdict.
+  })
+}
