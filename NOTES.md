@@ -18,6 +18,7 @@
 12. Pacing drops nothing that my child has started: boxes 1 and 2 come up every session, and no review is picked while one that's longer overdue is held over.
 13. A turnaround that isn't on my list is never picked.
 14. Each fact of a family waits until it has been answered itself, and an answer to one never moves the other.
+15. A session never overwrites progress that it didn't read or save itself.
 
 ## Other rules that a user would notice
 - Boxes 1 and 2 come up every session, box 3 every 3rd, box 4 every 6th and box 5 every 12th. Sessions are counted, and days aren't. With a session size, a review can come later than that.
@@ -51,4 +52,5 @@
 - A link that leads out of the folder is refused, with exit code 1, whenever a command is about to read or save that file. An edit doesn't need progress.json, and is kept as a draft if the list became such a link meanwhile.
 - Links outside the folder can't be looked at. So a link is tried if it ends like a file that's in the folder, and has a full path or the folder's name in it. If that one does lead out, it gets a line about the program's limits before the refusal. A link that only comes back through another name for the folder is refused until its file exists.
 - A session uses the list as it was when the session began. A second session in the same folder is refused.
+- A session also stops, as for changed progress, if its folder's name comes to mean another folder or none, even one with the same progress. A session with nothing due gives the same message, though it has no answer.
 - A bad list, damaged progress or a failed save stops the command with exit code 1, and a bad command line with 2. Damaged progress is never overwritten.

@@ -34,6 +34,8 @@ The list is facts.txt, which you can also edit directly, and the boxes are in pr
 
 The folder may be a symbolic link, and either file may be a link to another file inside it. A link that leads out of the folder is refused, so to give two children the same list, copy it.
 
+If you restore, remove or damage progress.json during a session, or switch or rename its folder, the session leaves the file alone. It stops at the next answer, says that the answer wasn't saved, and exits with 1. There are two limits to this. A file with the very same bytes in the same folder counts as unchanged. And the check comes an instant before the file is replaced, so a change by another program in that instant can still be lost.
+
 ## Pacing
 
 Without a session size, each session asks every fact that's new or due. With one, from 2 to 1000, you can list the year's work at once. A fact that has never been answered is then *waiting*, and each session picks:

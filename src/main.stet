@@ -67,7 +67,7 @@ fn run(options: Options) {
   match command {
     :practice => practice.run(folder)
     :edit_list => run_edit(folder)
-    :status => Console.print(status.report(folder.load_list(), folder.load_progress()))
+    :status => Console.print(status.report(folder.load_list(), folder.load_progress().0))
   }
 }
 

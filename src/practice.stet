@@ -15,7 +15,7 @@ import ./session { Session }
 pub fn run(home: Home) {
   // The session has the saved boxes, all of the parent's facts, and the parent's time limit.
   claim before Session.new(boxes_so_far, _, _, _) {
-    last Home.load_progress returned saved and identical(saved, boxes_so_far)
+    last Home.load_progress returned loaded and identical(loaded.0, boxes_so_far)
   }
 
   claim before Session.new(_, _, facts_to_ask, limit) {
@@ -50,7 +50,7 @@ pub fn run(home: Home) {
   // Nothing is printed after an answer until the boxes that it left have been saved.
   claim before Console.print(_) {
     after Session.answer(answered, _, _) returned _ {
-      any Home.save_progress(_, saved) returned _ { identical(saved, answered.progress) }
+      any Home.save_progress(_, saved, _, _) returned _ { identical(saved, answered.progress) }
     }
   }
 
@@ -64,7 +64,7 @@ pub fn run(home: Home) {
     }
   }
 
-  claim before Home.save_progress(_, saved) {
+  claim before Home.save_progress(_, saved, _, _) {
     if Session.answer called {
       last Session.answer(answered, _, _) returned _ and identical(saved, answered.progress)
     } else {
@@ -72,14 +72,17 @@ pub fn run(home: Home) {
     }
   }
 
+  // The progress is read just once, so a save can't take a later change for the session's own.
+  claim Home.load_progress.calls.size <= 1
+
   // A session with nothing due still counts, so that resting facts come back.
   claim after Session.new(_, _, _, _) returned begun {
     if succeeds and begun.due.is_empty() { Home.save_progress returned _ }
   }
 
-  _lock = home.lock_progress()
+  lock = home.lock_progress()
   list = home.load_list()
-  progress = home.load_progress()
+  var (progress, seen) = home.load_progress()
   var picked = pacing.picks(list, progress), rng = random.new(Random.bytes(8).load_le64(0))
   rng.shuffle(edit picked)
 
@@ -90,7 +93,7 @@ pub fn run(home: Home) {
   var session = Session.new(progress, picked, listed, list.time_limit)
   if session.due.is_empty() {
     // This counts as a session, or the resting facts would never come back.
-    home.save_progress(session.progress)
+    home.save_progress(session.progress, lock, edit seen)
     Console.print("Nothing is due this session. Well done!")
     return
   }
@@ -112,7 +115,7 @@ pub fn run(home: Home) {
     verdict = session.answer(fact, answer)
 
     // This comes first, so that the child is never told of a move that's then lost.
-    home.save_progress(session.progress)
+    home.save_progress(session.progress, lock, edit seen)
     Console.print(feedback(fact, verdict, box_before, session.progress.card(fact).box))
     verdicts.push(verdict)
   }
