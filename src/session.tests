@@ -107,3 +107,21 @@ test "sessions follow the model while the list and the size change" (seed: Int) 
     for one in pool { expect progress.card(one).box == expected.box("{one}") }
   }
 }
+
+test "one stubborn fact doesn't stop new work" {
+  listed = fact_list.parse("time limit: 5\n1..10 + 1..10, 1..10 x 1..10").facts.keys()
+  (stubborn, trouble) = (fact("1+1"), each(Verdict.wrong, :slow))
+  var progress = Progress.new()
+  for _ in 0..365 {
+    var session = begin(progress, listed, 10), has_had_trouble = false
+    while session.question() is some(asked) {
+      verdict = if asked == stubborn and not has_had_trouble { trouble } else { :fast }
+      _ = session.answer(asked, answer_for(asked, verdict))
+      if asked == stubborn { has_had_trouble = true }
+    }
+
+    progress = session.progress
+  }
+
+  expect listed.count(one => progress.has_started(one)) == 200
+}
