@@ -7,6 +7,7 @@ pub type Model {
   session: Int = 0,
   boxes: Map<Text, Int> = Map(),
   due_in: Map<Text, Int> = Map(),
+  first_answers_in: Set<Int> = Set(),  // the sessions that had some fact's first answer
   last: Text = "",
   last_was_wrong: Bool = false,
   pub readonly due: Set<Text> = Set(),
@@ -35,6 +36,11 @@ fn Model.start(edit self, name: Str, waiting: [Text], places: Int) {
   }
 }
 
+// Whether two sessions came before this one, and neither had any fact's first answer.
+fn Model.lacks_new_work(self) -> Bool {
+  @session > 2 and not @first_answers_in.has(@session - 1) and not @first_answers_in.has(@session - 2)
+}
+
 // The ticket's four steps, a fact at a time.
 fn Model.pick(edit self, listed: [Text], size: Int) {
   var waiting = listed.filter(name => @is_waiting(name))
@@ -42,7 +48,7 @@ fn Model.pick(edit self, listed: [Text], size: Int) {
   @due = Set.of(listed.filter(name => not @is_waiting(name) and @box(name) <= 2))
 
   // A review always gets a place, and no waiting fact is picked beyond the size.
-  if @due.size == 0 and waiting.size > 0 {
+  if (@due.size == 0 or @lacks_new_work()) and waiting.size > 0 {
     @start(waiting[0], waiting, if @held_over(listed).is_empty() { size } else { size - 1 })
   }
 
@@ -82,6 +88,7 @@ pub fn Model.check_question(self, name: Str) {
 }
 
 pub fn Model.answer(edit self, name: Str, verdict: Verdict) {
+  if @is_waiting(name) { @first_answers_in.add(@session) }
   var box = @box(name)
   if verdict is :fast and box < 5 { box += 1 }
   if verdict is :wrong { box = 1 }
