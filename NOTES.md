@@ -1,7 +1,7 @@
 # Notes
 
 ## Open questions about the spec
-- What should happen when a session has a place for a waiting fact, but none for its turnaround? The ticket says that both are picked, but that would break rule 11, so the size wins. For now the fact starts alone, and once it's answered its turnaround is catching up. That happens when one place is left, and at a size of 2 when boxes 1 and 2 are empty and a review takes the other place. The other ways are to let a session go one over the size, or to hold both facts back until there are two places.
+None.
 
 ## Rules that must always hold
 1. A fact moves up, by one box, only when I answer it right and in time. A right but slow answer leaves it where it is, and a wrong one sends it to box 1.
@@ -19,10 +19,11 @@
 13. A turnaround that isn't on my list is never picked.
 14. Each fact of a family waits until it has been answered itself, and an answer to one never moves the other.
 15. A session never overwrites progress that it didn't read or save itself.
+16. After two sessions without new work, a waiting fact is picked if there's a place.
 
 ## Other rules that a user would notice
 - Boxes 1 and 2 come up every session, box 3 every 3rd, box 4 every 6th and box 5 every 12th. Sessions are counted, and days aren't. With a session size, a review can come later than that.
-- With a session size, a session picks once, as it begins: all of boxes 1 and 2; if those are empty, the first waiting fact in line, with its turnaround; as many reviews as fit, but at least one if there's any; and the next waiting facts in line, for the room that's left. Only the picks are due, and retries take no room.
+- With a session size, a session picks once, as it begins: all of boxes 1 and 2; if those are empty, or the last two counted sessions had no fact's first answer, the first waiting fact in line, with its turnaround, in the places that boxes 1 and 2 and one review leave; as many reviews as fit, but at least one if there's any; and the next waiting facts in line, for the room that's left. Only the picks are due, and retries take no room.
 - Waiting facts whose turnaround has ever been answered, listed or not, are catching up, and are first in line. The others follow, and both groups are in list order. Status shows what's waiting and what's picked in list order all the same.
 - A waiting fact that's picked brings its turnaround, if that's listed and waiting and there's a place for it. A double such as 6 × 6 has none.
 - A review is a fact in box 3, 4 or 5 whose rest is over. The longest overdue is picked first, then the lower box, then list order. One that isn't picked is held over, and keeps its box.
@@ -34,7 +35,7 @@
 - A session asks all the due facts, in a new random order. A missed fact goes to the back, and comes round until it's right. That retry moves it like any other answer.
 - If only the fact that was just missed is left, the session ends, and the fact waits for the next one.
 - If that fact is all that's due in the next session, one resting fact is asked first, and counts as usual, so it can move up. It isn't one of the session's picks, so status doesn't show it, but the opening count and "left for next time" include it. It's the one that's due soonest, from another family if there is one. With a short list and one stubborn fact, a fact in a high box can so come up every session.
-- A run counts as a session once it has an answer, or if nothing is due. A due fact that isn't answered stays due.
+- A run counts as a session once it has an answer, or if nothing is due. Without a session size, a due fact that isn't answered stays due. With one, the next session picks afresh, so a review or a waiting fact that wasn't answered may be left out.
 - The rules about order go by the questions that were answered. One that the child stops at doesn't count, and gets a fresh clock in the next run, which may also open with its family.
 - The clock runs from when the question is shown until Enter, even while the computer sleeps. An answer exactly at the limit is in time. Setting the date back buys no time, and setting it forward during a question counts as time gone by.
 - Input that isn't a whole number in plain digits, such as "1,000", is no answer. The question stays, and its clock keeps running. A number with a minus sign is an answer, so -56 is a miss for 7 × 8.

@@ -41,7 +41,7 @@ If you restore, remove or damage progress.json during a session, or switch or re
 Without a session size, each session asks every fact that's new or due. With one, from 2 to 1000, you can list the year's work at once. A fact that has never been answered is then *waiting*, and each session picks:
 
 1. Every fact in box 1 or 2, even beyond the size.
-2. If there's none, the first waiting fact in line.
+2. If there's none, or if the last two sessions had no fact's first answer, the first waiting fact in line. It only takes a place that the size leaves after step 1, and after one review if there's any. With no such place, it waits.
 3. *Reviews*, which are facts in boxes 3 to 5 whose rest is over: as many as fit, but always one if there's any. The longest overdue goes first, then the lower box, then list order. The others are *held over*, and keep their boxes.
 4. The next waiting facts in line, for any room that's left.
 
@@ -49,6 +49,8 @@ A fact's *turnaround* is the other fact of its family, as 7 × 3 is for 3 × 7. 
 
 - Waiting facts whose turnaround has ever been answered, even if it has left the list, are *catching up*, and are first in line. The others follow, and both groups are in list order.
 - A waiting fact brings its turnaround along, if that's listed and waiting. The turnaround takes a place like any other pick. If there's only one place, the fact starts alone, and once it's answered its turnaround is catching up. At a size of 2, that's also so when a review needs the other place.
+
+For step 2, a run counts as a session if it had an answer or nothing was due, whatever the list and the size were then. Sessions from before drill had this rule don't count.
 
 Only the picked facts are due in that session. A missed one is asked again, so there can be more questions than facts. `drill status` lists what's waiting and what the next session will pick, both in list order, and counts what's held over.
 

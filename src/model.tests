@@ -38,7 +38,9 @@ fn Model.start(edit self, name: Str, waiting: [Text], places: Int) {
 
 // Whether two sessions came before this one, and neither had any fact's first answer.
 fn Model.lacks_new_work(self) -> Bool {
-  @session > 2 and not @first_answers_in.has(@session - 1) and not @first_answers_in.has(@session - 2)
+  @session > 2
+    and not @first_answers_in.has(@session - 1)
+    and not @first_answers_in.has(@session - 2)
 }
 
 // The ticket's four steps, a fact at a time.

@@ -83,6 +83,12 @@ spec fn catches_up_first(picked: [Fact], listed: [Fact], progress: Progress) -> 
   }
 }
 
+// The places that the size leaves after boxes 1 and 2, and one review if there's any.
+spec fn free_places(listed: [Fact], progress: Progress, size: Int) -> Int {
+  has_review = listed.any(fact => standing(progress, fact) is :review)
+  size - count_of(listed, progress, :low) - if has_review { 1 } else { 0 }
+}
+
 // Returns the facts that are due in the next session.
 pub fn picks(list: FactList, progress: Progress) -> List<Fact> {
   // No fact is picked twice, off the list, or while it rests. With no size, all others are picked.
@@ -128,14 +134,24 @@ pub fn picks(list: FactList, progress: Progress) -> List<Fact> {
       and (list.session_size == 2 or not starts_alone(first, result, list, progress))
   }
 
+  // Nor can they after two sessions without new work, whatever is in the low boxes.
+  claim if progress.sessions_without_new >= 2
+      and list.session_size is some(size)
+      and first_in_line(list.facts.keys(), progress) is some(first) {
+    places = free_places(list.facts.keys(), progress, size)
+    result.has(first) == (places >= 1)
+      and (places < 2 or not starts_alone(first, result, list, progress))
+  }
+
   listed = list.facts.keys()
   size = list.session_size else return listed.filter(fact => progress.is_due(fact))
   low = with_standing(listed, progress, :low)
   line = waiting_in_line(listed, progress)
 
-  // If the low boxes are empty, places are kept for the first waiting fact and its turnaround, so
-  // that reviews can't block new work.
-  kept = if low.is_empty() and line.first() is some(first) {
+  // If the low boxes are empty or new work has stalled, places are kept for the first waiting fact
+  // and its turnaround, so that reviews can't block them.
+  is_stalled = progress.sessions_without_new >= 2
+  kept = if (low.is_empty() or is_stalled) and line.first() is some(first) {
     if waiting_turnaround(first, list, progress) is none { 1 } else { 2 }
   } else {
     0
@@ -149,7 +165,12 @@ pub fn picks(list: FactList, progress: Progress) -> List<Fact> {
   prove count_of(low, progress, :review) == 0 and count_of(low, progress, :waiting) == 0
   prove count_of(reviews, progress, :waiting) == 0
   prove count_of(starting, progress, :review) == 0
-  prove if kept >= 1 { starting.size > 0 and starting[0] == line[0] }
+  prove low.size == count_of(listed, progress, :low)
+  prove (reviews.size > 0) == listed.any(fact => standing(progress, fact) is :review)
+  spec free = free_places(listed, progress, size)
+  prove size - low.size - reviews.size <= free
+  prove size - low.size - reviews.size >= min(kept, free)
+  prove if kept >= 1 and free >= 1 { starting.size > 0 and starting[0] == line[0] }
   low + reviews + starting
 }
 
@@ -160,6 +181,7 @@ pub fn with_standing(listed: [Fact], progress: Progress, wanted: Standing) -> Li
 
   claim if listed.all_distinct(fact => fact) { result.all_distinct(fact => fact) }
   claim result.first() == listed.first_where(fact => standing(progress, fact) == wanted)
+  claim result.size == count_of(listed, progress, wanted)
 
   listed.filter(fact => standing(progress, fact) == wanted)
 }

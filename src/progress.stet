@@ -9,12 +9,18 @@ import ./order { Previous }
 pub data Card { box: BoxNumber = 1, sat_out: Size = 0, overdue: Size = 0 }
 
 // A fact keeps its card when it's taken off the list, in case the parent puts it back.
-pub type Progress { cards: Map<Fact, Card> = Map(), pub readonly previous: Previous? = none }
+// `sessions_without_new` counts the sessions since the last that had some fact's first answer.
+pub type Progress {
+  cards: Map<Fact, Card> = Map(),
+  pub readonly previous: Previous? = none,
+  pub readonly sessions_without_new: Size = 0,
+}
 
 pub Progress is Json { is_saved = true }
 
 pub fn Progress.new() -> Progress {
   claim every fact: Fact { result.card(fact).box == 1 and not result.has_started(fact) }
+  claim result.sessions_without_new == 0
 
   Progress {}
 }
@@ -50,7 +56,10 @@ pub fn Progress.count_session(edit self) {
   }
 
   claim every fact: Fact { is_counted(fact, old self, self) }
+  claim @sessions_without_new == old @sessions_without_new + 1
 
+  // The session has had no new work so far. A first answer in it clears this.
+  @sessions_without_new += 1
   for _, edit card in @cards {
     if card.rest_left() > 0 { card.sat_out += 1 } else { card.overdue += 1 }
   }
@@ -66,7 +75,10 @@ pub fn Progress.record(edit self, fact: Fact, verdict: Verdict) {
   }
 
   claim @previous == Previous { fact, was_wrong: verdict is :wrong }
+  claim @sessions_without_new
+    == if (old self).has_started(fact) { old @sessions_without_new } else { 0 }
 
+  if not @has_started(fact) { @sessions_without_new = 0 }
   @cards[fact] = Card { box: boxes.next_box(@card(fact).box, verdict), sat_out: 0, overdue: 0 }
   @previous = Previous { fact, was_wrong: verdict is :wrong }
 }

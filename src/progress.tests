@@ -44,7 +44,7 @@ test "progress is saved as readable JSON" {
   var progress = Progress.new()
   progress.record(fact("7x8"), :fast)
   saved = `{"cards":{"7 × 8":{"box":2,"sat_out":0,"overdue":0}},`
-    + `"previous":{"fact":"7 × 8","was_wrong":false}}`
+    + `"previous":{"fact":"7 × 8","was_wrong":false},"sessions_without_new":0}`
   expect json.encode(progress) == saved
   expect json.decode_saved<Progress>(saved) == progress
 }

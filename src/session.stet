@@ -27,6 +27,7 @@ pub fn Session.new(
   }
 
   claim every fact: Fact { is_counted(fact, old progress, result.progress) }
+  claim result.progress.sessions_without_new == (old progress).sessions_without_new + 1
 
   // No pick is left out, and nothing is added, unless all that's picked was just missed.
   claim every fact in picked { result.due.has(fact) }
@@ -91,6 +92,10 @@ pub fn Session.answer(edit self, asked: Fact, answer: Answer) -> Verdict {
   claim every fact: Fact {
     @progress.has_started(fact) == (fact == asked or (old @progress).has_started(fact))
   }
+
+  // Only a fact's first answer counts as new work.
+  claim @progress.sessions_without_new
+    == if (old @progress).has_started(asked) { (old @progress).sessions_without_new } else { 0 }
 
   // A fact stops being due when it's answered right, and in no other way.
   claim every fact: Fact {

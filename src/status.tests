@@ -264,3 +264,65 @@ test "a turnaround that had no place is still waiting, and is the next to start"
       == ["Waiting to start: 6 × 6, 8 × 7", "Next session: 7 × 8, 8 × 7"]
   })
 }
+
+fn write_list_of_size(size: Int) {
+  facts = "7 x 8, 2 + 2, 3 + 3, 4 + 4, 5 + 5, 6 + 6\n3 x 7, 9 x 9, 7 x 3"
+  write_file("sam/facts.txt", "time limit: 6 seconds\nsession size: {size}\n{facts}\n")
+}
+
+// Sam keeps missing 7 × 8, and has five reviews. This was saved before new work was counted.
+const stuck = """
+  \{"cards": \{"7 × 8": \{"box": 1}, "2 + 2": \{"box": 5, "sat_out": 11},
+  "3 + 3": \{"box": 5, "sat_out": 11}, "4 + 4": \{"box": 5, "sat_out": 11},
+  "5 + 5": \{"box": 5, "sat_out": 11}, "6 + 6": \{"box": 5, "sat_out": 11}},
+  "previous": \{"fact": "7 × 8", "was_wrong": true}}
+  """
+
+fn review_and_miss(number: Int) {
+  write_list_of_size(2)
+  expect printed("", "{number + number}\n54\n") == [
+    "2 facts to practice. Try to answer each within 6s. Type q to stop.",
+    "{number} + {number} = ?",
+    "Right! It stays in box 5.",
+    "7 × 8 = ?",
+    "Not quite: 7 × 8 = 56. It stays in box 1.",
+    "1 right and fast, 0 right but slow, 1 missed. 1 fact left for next time.",
+  ]
+}
+
+fn check_next_session(size: Int, picks: Str) {
+  write_list_of_size(size)
+  expect printed("status") == status_of(
+    ["7 × 8", "empty", "empty", "empty", "2 + 2, 3 + 3, 4 + 4, 5 + 5, 6 + 6"],
+    [
+      "Waiting to start: 3 × 7, 9 × 9, 7 × 3",
+      "Next session: {picks}",
+      "Due next session: {size} of 9. Held over: 2. Time limit: 6s. Session size: {size}.",
+    ],
+  )
+}
+
+test "after two sessions without new work, a family takes what places it can" with scenarios {
+  with_files("", stuck, () => {
+    review_and_miss(2)
+    _ = printed("", "q\n")  // A run with no answer isn't a session.
+    check_next_session(3, "7 × 8, 3 + 3, 4 + 4")
+    review_and_miss(3)
+    check_next_session(2, "7 × 8, 4 + 4")
+    check_next_session(3, "7 × 8, 4 + 4, 3 × 7")
+    check_next_session(4, "7 × 8, 4 + 4, 3 × 7, 7 × 3")
+  })
+}
+
+test "sessions with nothing due, another list and no size count as without new work"
+    with scenarios {
+  progress = stuck.replace(`"cards": {`, `"cards": {"1 + 2": {"box": 3}, "1 + 3": {"box": 3}, `)
+  with_files("1 + 2..3", progress, () => {
+    for _ in 0..2 {
+      expect printed("") == ["Nothing is due this session. Well done!"]
+    }
+
+    write_list_of_size(3)
+    expect printed("status")[6] == "Next session: 7 × 8, 2 + 2, 3 × 7"
+  })
+}
