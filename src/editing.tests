@@ -362,3 +362,22 @@ test "no edit touches the boxes" with scenarios {
     expect saved is not none and read_file("kid/progress.json") == saved
   })
 }
+
+const in_use = "drill: your edit is in use, but may not last a power cut"
+
+test "an edit whose last sync fails is said to be in use" with scenarios {
+  with_editor(() => {
+    parent = start_command("ADD=5x5 --dir kid edit")
+    wait(500ms)
+
+    // After seven changes the new list has the old one's name. Then its folder's sync fails.
+    main_host().edit_disk(disk => disk.failing_changes.push(7))
+    expect parent.wait_for_exit(2s) == 1
+    expect read_file("kid/facts.txt") == old_list + "5x5"
+    expect parent.stderr().lines() == [
+      "drill: kid/facts.txt: the system reported an error",
+      "{in_use}, so it's also kept in kid/draft-1.txt",
+    ]
+    expect read_file("kid/draft-1.txt") == old_list + "5x5"
+  })
+}
