@@ -381,3 +381,28 @@ test "an edit whose last sync fails is said to be in use" with scenarios {
     expect read_file("kid/draft-1.txt") == old_list + "5x5"
   })
 }
+
+test "whichever disk calls fail, what's said of whether the edit is in use is true" with scenarios {
+  (added, calls_that_work, failures) = (each("2+3 ", "9-2 ", ""), each(0..60), each(1, 100))
+  with_editor(() => {
+    parent = start_command("ADD='{added}' --dir kid edit")
+    wait(500ms)
+    main_host().edit_disk(disk => {
+      disk.failing_calls.push(calls_that_work)
+      disk.failing_calls.grow_to(failures, 0)
+    })
+
+    code = parent.wait_for_exit(2s)
+    unused = main_host().edit_disk(disk => replace(edit disk.failing_calls, []).size)
+    if calls_that_work == 59 { expect unused == failures }  // So every call has had its turn.
+
+    (is_in_use, message) = (read_file("kid/facts.txt") == old_list + added, parent.stderr())
+    if code == 0 or message.contains(in_use) { expect is_in_use }
+    if message.contains("isn't in use") { expect not is_in_use }
+
+    // A new list is never passed over in silence. Only a disk that stays broken leaves a doubt.
+    if is_in_use and added != "" and code != 0 {
+      expect message.contains(if failures == 1 { in_use } else { "may or may not be in use" })
+    }
+  })
+}
