@@ -20,6 +20,7 @@ None.
 14. Each fact of a family waits until it has been answered itself, and an answer to one never moves the other.
 15. A session never overwrites progress that it didn't read or save itself.
 16. After two sessions without new work, a waiting fact is picked if there's a place.
+17. What I'm told about whether my edit is in use is true.
 
 ## Other rules that a user would notice
 - Boxes 1 and 2 come up every session, box 3 every 3rd, box 4 every 6th and box 5 every 12th. Sessions are counted, and days aren't. With a session size, a review can come later than that.
@@ -45,6 +46,7 @@ None.
 - The list may have one line `session size: 20` or `session size: 20 facts`, anywhere and in any case. A second one is a mistake, as is anything but plain digits for a number from 2 to 1000.
 - Without a session size, a new fact starts in box 1. One that's taken off the list has its old box if it's put back.
 - An edit is refused if it has mistakes, or if the list changed meanwhile. It's then kept as draft-N.txt beside the list, or printed in full if that can't be saved. At a terminal, the parent can go straight back to mend mistakes. Once the list is saved, that edit's drafts are removed, unless they've been changed since.
+- If an edit's save fails but the list holds its text, the parent is told that it's in use, but may not last a power cut. If the disk fails and the list can't be read back either, they're told that it may or may not be in use. Either way it's also kept as a draft, or else printed, and the exit code is 1.
 - An accepted edit that's exactly the text first put in the editor, even after going back to mend it, gets "Nothing was changed." and advice on editors that don't wait, with exit code 0. It's saved like any other, so the starter list becomes facts.txt if there was none.
 - If the editor fails, or drill is told to stop while it's open, the list stays, and the parent is told which file holds what they saved. That draft is the editor's own file, tmp-…-draft.txt beside the list, and a request that comes at the very moment that the editor exits can leave it too. After the editor exits, Ctrl-C or another request to stop waits for the save, for up to 5 seconds or until a second Ctrl-C.
 - An edit can be lost to `kill -9`, a power cut, or a failing disk with nowhere to print, in the moment between the editor's exit and the save.

@@ -8,6 +8,13 @@ import extra/prompt
 import ./fact_list { Mistakes }
 import ./home { Home, Problem, remove_draft }
 
+// What has become of an edit whose save failed.
+table Fate | verdict: Str                                        | joiner: Str {
+  unused   | "your edit isn't in use"                            | "and is"
+  in_use   | "your edit is in use, but may not last a power cut" | "so it's also"
+  unknown  | "the list can't be read, so your edit may or may not be in use" | "and is"
+}
+
 // Whether the text has been saved, as the list or as a draft.
 spec fn is_kept(typed: Str) -> Bool {
   Home.save_list(text: typed) returned _ or Home.save_draft(text: typed) returned _
@@ -70,10 +77,11 @@ pub fn run(home: Home) {
         Problem(problem) => problem.message
       }
 
-      draft = keep_draft(home, text, reason)
+      fate = if e is io.Error(error) { fate_after(error, home, text) } else { :unused }
+      draft = keep_draft(home, text, reason, fate)
       io.print_error("drill: {reason}")
       if e is not Mistakes(_) or not wants_to_try_again(draft) {
-        fail Problem { message: "your edit isn't in use, and is kept in {draft}" }
+        fail Problem { message: "{fate.verdict}, {fate.joiner} kept in {draft}" }
       }
 
       drafts.push((draft, text))
@@ -116,10 +124,22 @@ fn open_editor(home: Home, text: Str) -> Text {
   fail Problem { message }
 }
 
-// `reason` is why the edit isn't the list, which the parent is told even if there's no draft.
-fn keep_draft(home: Home, text: Str, reason: Str) -> Path {
+// A save can fail after it has replaced the list, so the list itself is asked.
+fn fate_after(error: io.Error, home: Home, text: Str) -> Fate {
+  list = as_cleanup(() => home.snapshot_list()) catch _ {
+    // Any other failure came before the list was replaced.
+    return if error.reason is :other { :unknown } else { :unused }
+  }
+
+  if (list.bytes else fact_list.starter.bytes) == text.bytes { :in_use } else { :unused }
+}
+
+// Even if there's no draft, the parent is told why the save failed, and if the list may have
+// changed.
+fn keep_draft(home: Home, text: Str, reason: Str, fate: Fate) -> Path {
   as_cleanup(() => home.save_draft(text)) catch e {
-    trouble = "{reason}\ndrill: a draft couldn't be kept ({e.unquoted()})"
+    warning = if fate is :unused { "" } else { "\ndrill: {fate.verdict}" }
+    trouble = "{reason}{warning}\ndrill: a draft couldn't be kept ({e.unquoted()})"
     fail Problem { message: "{trouble}, so here is your edit:\n{text}" }
   }
 }
