@@ -292,3 +292,11 @@ test "whatever happens during a session, an answer only replaces the progress th
     }
   })
 }
+
+test "the advice for a new child quotes the folder's name" with scenarios {
+  with_folders("facts.txt", list, () => {
+    advice = "To start a new child there, run: drill --dir 'Mary Ann' edit"
+    expect run_command("--dir 'Mary Ann'")
+      == CommandResult { exit_code: 1, stderr: "drill: there's no folder Mary Ann. {advice}\n" }
+  })
+}
