@@ -5,6 +5,7 @@ import io
 import json
 import settings
 import ./fact_list { FactList }
+import ./folder_names
 import ./links
 import ./progress { Progress }
 
@@ -27,7 +28,7 @@ pub fn open_or_make(chosen: Path?) -> Home {
 // A missing folder is more likely a slip of the parent's than a new child.
 pub fn open_existing(folder: Path) -> Home {
   found = io.stat(folder) else {
-    advice = "To start a new child there, run: drill --dir {folder} edit"
+    advice = "To start a new child there, run: {folder_names.edit_command(folder)}"
     fail Problem { message: "there's no folder {folder}. {advice}" }
   }
 
