@@ -300,3 +300,27 @@ test "the advice for a new child quotes the folder's name" with scenarios {
       == CommandResult { exit_code: 1, stderr: "drill: there's no folder Mary Ann. {advice}\n" }
   })
 }
+
+fn all_folders() -> List<Text> { main_host().edit_disk(disk => disk.folders.keys()) }
+
+// This is Zoë in Latin-1, as Stet holds it.
+const not_utf8 = "Zo\u{10feeb}"
+
+test "a folder that no editor can be opened in is refused in plain words" with scenarios {
+  (name, shown, reason) = each(
+    (not_utf8, `Zo\x{eb}`, "its name isn't UTF-8"),
+    ("missing/../sam", "missing/../sam", "its name has \"..\" and a missing folder along the way"),
+  )
+  with_folders("facts.txt", list, () => {
+    before = (all_folders(), all_files())
+    expect run_without_complaint("--dir {name} edit") == CommandResult {
+      exit_code: 1,
+      stderr: "drill: can't edit a list in {shown}, since {reason}\n",
+    }
+
+    no_advice = "A new child can't be started there, since {reason}"
+    expect run_without_complaint("--dir {name}")
+      == CommandResult { exit_code: 1, stderr: "drill: there's no folder {shown}. {no_advice}\n" }
+    expect (all_folders(), all_files()) == before
+  })
+}
