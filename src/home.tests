@@ -307,7 +307,7 @@ fn all_folders() -> List<Text> { main_host().edit_disk(disk => disk.folders.keys
 const not_utf8 = "Zo\u{10feeb}"
 
 test "a folder that no editor can be opened in is refused in plain words" with scenarios {
-  (name, shown, reason) = each(
+  (name, printed, reason) = each(
     (not_utf8, `Zo\x{eb}`, "its name isn't UTF-8"),
     ("missing/../sam", "missing/../sam", "its name has \"..\" and a missing folder along the way"),
   )
@@ -315,12 +315,58 @@ test "a folder that no editor can be opened in is refused in plain words" with s
     before = (all_folders(), all_files())
     expect run_without_complaint("--dir {name} edit") == CommandResult {
       exit_code: 1,
-      stderr: "drill: can't edit a list in {shown}, since {reason}\n",
+      stderr: "drill: can't edit a list in {printed}, since {reason}\n",
     }
 
     no_advice = "A new child can't be started there, since {reason}"
     expect run_without_complaint("--dir {name}")
-      == CommandResult { exit_code: 1, stderr: "drill: there's no folder {shown}. {no_advice}\n" }
+      == CommandResult { exit_code: 1, stderr: "drill: there's no folder {printed}. {no_advice}\n" }
     expect (all_folders(), all_files()) == before
   })
+}
+
+table Way    | text: Str {
+  up         | ".."
+  same       | "."
+  present    | "sam"
+  missing    | "new"
+  stray_byte | not_utf8
+}
+
+type Ways = List<Way> where it.size <= 3
+
+test "an edit opens the editor or plainly makes nothing, and is only advised if it works" (
+  ways: Ways,
+) with scenarios {
+  end = each("pat", "pat/", "sam", "..", "dangling", "dangling/", "file/pat", "locked/pat")
+  name = ways.map(way => "{way.text}/").join("") + end
+  with_folders("facts.txt", list, () => {
+    write_file("file", "")
+    link("dangling", "nowhere")
+    main_host().run_function(() => file_details.make_folder("locked", 0o555))
+    before = (all_folders(), all_files())
+    status = run_without_complaint("--dir {name} status")
+    edit_run = run_without_complaint("--dir {name} edit")
+    if edit_run.exit_code == 0 {
+      expect edit_run.stdout.starts_with("Nothing was changed.") and edit_run.stderr == ""
+      expect status.exit_code == 0
+        or status.stderr.ends_with("run: drill --dir {shown(name)} edit\n")
+      return
+    }
+
+    expect edit_run.exit_code == 1 and (all_folders(), all_files()) == before
+    expect edit_run.stderr.starts_with("drill: can't edit a list in {shown(name)}, since ")
+    expect edit_run.stderr.count("\n") == 1 and not status.stderr.contains("edit")
+
+    // Any other name is only refused if the disk itself would refuse it.
+    if not name.contains(not_utf8) and not name.contains("..") {
+      main_host().run_function(() => {
+        expect io.make_folders(system.any_path(name)) fails io.Error { .. }
+      })
+    }
+  })
+}
+
+fn shown(name: Str) -> Text {
+  system.any_path(name).display().replace(not_utf8, `Zo\x{eb}`)
 }
