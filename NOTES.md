@@ -53,6 +53,8 @@ None.
 - An edit turns each byte that isn't UTF-8 into U+FFFD. That's a mistake in a fact, but in a comment it's saved without a word, even if the edit says that nothing was changed.
 - If the folder that `--dir` names is missing, practice and status say how to start a new child there, on standard error, and exit with 1. A folder with no list gets the starter list, whose session size is 20. Without `--dir`, any command makes the usual folder.
 - That advice is quoted for a POSIX shell, unless the name is plain, as kids/sam and Zoë are. A name that begins with a dash is given as `--dir=-x`, and a character that's unsafe to print is spelled with printf.
+- An edit is refused in one line, with exit code 1 and nothing made, if the folder's name isn't UTF-8, though practice and status work in such a folder. It's also refused if the folder is missing and is a link to nothing, is below a file, or may not be made there, or if its name goes back by `..` and the folder that should hold it is missing too, as in missing/../sam or sam/../new/ann. For these, practice and status give the reason in place of the advice.
+- If the folder that should hold a new one is missing too, drill can't look further up. It then advises the edit, which can still fail, as below a link to nothing or a folder that may not be written.
 - A link that leads out of the folder is refused, with exit code 1, whenever a command is about to read or save that file. An edit doesn't need progress.json, and is kept as a draft if the list became such a link meanwhile.
 - Links outside the folder can't be looked at. So a link is tried if it ends like a file that's in the folder, and has a full path or the folder's name in it. If that one does lead out, it gets a line about the program's limits before the refusal. A link that only comes back through another name for the folder is refused until its file exists.
 - A session uses the list as it was when the session began. A second session in the same folder is refused.

@@ -15,7 +15,7 @@ Build it with `stet build -o tmp/drill`, and put that file on your PATH.
     drill status       # shows which box each fact is in, and what's due next
     drill --dir sam    # any command can use another folder, such as one for each child
 
-To start a new child, run `drill --dir sam edit`, which makes the folder. Practice and status refuse a `--dir` that doesn't exist.
+To start a new child, run `drill --dir sam edit`, which makes the folder. Practice and status refuse a `--dir` that doesn't exist, and give that command, quoted for your shell. A list can't be edited in a folder whose name isn't UTF-8, or in one such as missing/../sam, so that's refused and never advised.
 
 The editor has to wait until you close the file, so use `code --wait` and not plain `code`, which gets "Nothing was changed." It should save as UTF-8.
 

@@ -1,7 +1,44 @@
 // What the parent can do with a folder of a given name.
+import io
 import shlex
 import system
 import unicode
+import unix { FileControl, FileInfo }
+import ./links { last_name, names_in }
+
+// Returns why an edit in this folder would fail, as far as that shows without making anything.
+pub fn edit_obstacle(folder: Path) -> Text? {
+  // The editor can only be given a path that's UTF-8.
+  if system.raw_name_bytes(folder.display()).utf8() is none { return "its name isn't UTF-8" }
+  if io.stat(folder) is not none { return none }
+
+  // The program's limits let it ask about this one name, and about no folder on the way there.
+  parent = match FileInfo.open_parent(folder, :manage) {
+    :ok(opened) => opened
+    :failed(:missing) if turns_back(folder) => {
+      return "its name has \"..\" and a missing folder along the way"
+    }
+    :failed(:not_folder) => return "there's a file along the way"
+    :failed(reason) => return why_forbidden(reason)
+  }
+
+  name = system.raw_name_bytes(last_name(folder))
+  if FileInfo.read_link_in(parent, name) is :ok(_) { return "it's a link that leads nowhere" }
+  :failed(reason) = FileControl.check_write_access_in(parent, name, false) else return none
+  why_forbidden(reason)
+}
+
+// Whether ".." follows a folder's name, which leads nowhere unless that folder is there.
+fn turns_back(folder: Path) -> Bool {
+  names = names_in(folder.display())
+  first_named = names.find_where(name => name != "..") else return false
+  names[first_named..].has("..")
+}
+
+// Making the folder will report any other trouble.
+fn why_forbidden(reason: system.FsError) -> Text? {
+  if reason is :denied | :read_only { "you may not make a folder there" } else { none }
+}
 
 // Returns the line that edits this folder's list, for pasting into a POSIX shell.
 pub fn edit_command(folder: Path) -> Text {

@@ -4,6 +4,7 @@ import file_details
 import io
 import json
 import settings
+import system
 import ./fact_list { FactList }
 import ./folder_names
 import ./links
@@ -14,21 +15,36 @@ pub data Problem { message: Text }
 
 pub type Home { pub readonly folder: Path }
 
-// Opens the chosen folder or else the usual one, and makes it if it's missing.
-pub fn open_or_make(chosen: Path?) -> Home {
-  folder = chosen
-    else settings.path("XDG_DATA_HOME/drill")
+pub fn usual_folder() -> Path {
+  settings.path("XDG_DATA_HOME/drill")
     else settings.path("LOCALAPPDATA/drill")
     else settings.path("HOME/.local/share/drill")
     else fail Problem { message: "HOME isn't set, so name a folder with --dir" }
+}
+
+pub fn open_or_make(folder: Path) -> Home {
   io.make_folders(folder)
   Home { folder }
+}
+
+pub fn open_to_edit(folder: Path) -> Home {
+  if folder_names.edit_obstacle(folder) is some(obstacle) {
+    name = system.unquoted_line(folder.display())
+    fail Problem { message: "can't edit a list in {name}, since {obstacle}" }
+  }
+
+  open_or_make(folder)
 }
 
 // A missing folder is more likely a slip of the parent's than a new child.
 pub fn open_existing(folder: Path) -> Home {
   found = io.stat(folder) else {
-    advice = "To start a new child there, run: {folder_names.edit_command(folder)}"
+    advice = if folder_names.edit_obstacle(folder) is some(obstacle) {
+      "A new child can't be started there, since {obstacle}"
+    } else {
+      "To start a new child there, run: {folder_names.edit_command(folder)}"
+    }
+
     fail Problem { message: "there's no folder {folder}. {advice}" }
   }
 

@@ -75,10 +75,10 @@ fn is_denied(path: Path) -> Bool {
   false
 }
 
-fn names_in(path: Str) -> List<Text> {
+pub fn names_in(path: Str) -> List<Text> {
   path.split('/').filter(name => name != "" and name != ".").map(name => "{name}")
 }
 
-fn last_name(path: Path) -> Text { names_in(path.display()).last() else "" }
+pub fn last_name(path: Path) -> Text { names_in(path.display()).last() else "" }
 
 fn is_at_or_below(names: [Text], top: [Text]) -> Bool { names.first_items(top.size) == top }

@@ -7,6 +7,7 @@ import screen_io
 import settings
 import sockets
 import system
+import unix
 import user
 import ./editing
 import ./home { Home, Problem }
@@ -18,6 +19,7 @@ claim never uses files except [
   files.read,
   io.make_folders,
   io.sync_parent,
+  unix.FileControl.check_write_access_in,
   Home.lock_progress,
   Home.save_progress,
   Home.save_list,
@@ -58,10 +60,12 @@ fn run(options: Options) {
   claim before io.make_folders(_, _) { options.dir is none or options.command is some(:edit_list) }
 
   command = options.command else :practice
-  folder = if options.dir is some(named) and command is not :edit_list {
+  folder = if command is :edit_list {
+    home.open_to_edit(options.dir?.path() else home.usual_folder())
+  } else if options.dir is some(named) {
     home.open_existing(named.path())
   } else {
-    home.open_or_make(options.dir?.path())
+    home.open_or_make(home.usual_folder())
   }
 
   match command {

@@ -116,6 +116,12 @@ fn no_folder(typed: Str) -> CommandResult {
   CommandResult { exit_code: 1, stderr: "drill: there's no folder {typed}. {advice}\n" }
 }
 
+fn no_way_to(typed: Str) -> CommandResult {
+  reason = "its name has \"..\" and a missing folder along the way"
+  message = "there's no folder {typed}. A new child can't be started there, since {reason}"
+  CommandResult { exit_code: 1, stderr: "drill: {message}\n" }
+}
+
 test "a misspelled folder is refused, and the child's work is as it was" with scenarios {
   with_list(one_family, () => {
     write_file("sam/facts.txt", "time limit: 6 seconds\n7 x 8, 3 + 4\n")
@@ -151,7 +157,8 @@ test "practice and status make nothing for any folder that's missing" with scena
   with_list(one_family, () => {
     write_file("kids/ann/facts.txt", one_family)
     before = all_names()
-    expect run_command("--dir {typed} {command}", input: "56\n") == no_folder(typed)
+    expected = if typed == "sma/../kids" { no_way_to(typed) } else { no_folder(typed) }
+    expect run_command("--dir {typed} {command}", input: "56\n") == expected
     expect all_names() == before
   })
 }

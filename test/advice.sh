@@ -32,3 +32,20 @@ done
 for escaped in 'a\033[1mb' 'a\342\200\217b' 'a\364\217\273\253b'; do
   follow_advice "$(printf "$escaped")"
 done
+
+# No edit is advised for these, and one is refused in a single line, to which the runtime adds
+# nothing.
+mkdir here here/sam
+cd here
+for name in "$(printf 'Zo\353')" "$(printf 'a\nb\353')" missing/../sam missing/../kids/sam; do
+  drill --dir "$name" 2> ../out && exit 1
+  grep -q "A new child can't be started there" ../out
+  drill --dir "$name" edit > ../out 2>&1 && exit 1
+  grep -q "^drill: can't edit a list in " ../out
+  [ "$(wc -l < ../out)" -eq 1 ]
+  [ "$(ls -AR)" = "$(printf '.:\nsam\n\n./sam:')" ]
+done
+
+# With its folders there, a name may turn back.
+drill --dir sam/../ann edit > /dev/null
+[ -f ann/facts.txt ]
