@@ -1,4 +1,4 @@
-// Lets the parent change the fact list and the time limit in their own editor.
+// Lets the parent change the facts, the time limit and the session size in their own editor.
 import file_changes { Snapshot }
 import io
 import screen_io

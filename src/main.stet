@@ -43,7 +43,7 @@ data Options {
 
 type Command =
   | practice   // ask the facts that are due, which is the default
-  | edit_list  // change the facts and the time limit in your editor
+  | edit_list  // change the facts, the time limit and the session size in your editor
   | status     // show which box each fact is in
 
 Options is cli.Cli { dir as "--dir FOLDER", command as "COMMAND" }
