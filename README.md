@@ -15,7 +15,7 @@ Build it with `stet build -o tmp/drill`, and put that file on your PATH.
     drill status       # shows which box each fact is in, and what's due next
     drill --dir sam    # any command can use another folder, such as one for each child
 
-To start a new child, run `drill --dir sam edit`, which makes the folder. Practice and status refuse a `--dir` that doesn't exist, and give that command, quoted for your shell. A list can't be edited in a folder whose name isn't UTF-8, or in one such as missing/../sam, so that's refused and never advised.
+To start a new child, run `drill --dir sam edit`, which makes the folder. Practice and status refuse a `--dir` that doesn't exist, and give that command, quoted for a POSIX shell. A list can't be edited in a folder whose name isn't UTF-8, or in one such as missing/../sam, so that's refused and never advised. Drill doesn't look above the folder that would hold a new one, so if that's missing too, an advised edit can still find that it can't be made.
 
 The editor has to wait until you close the file, so use `code --wait` and not plain `code`, which gets "Nothing was changed." It should save as UTF-8.
 
@@ -73,12 +73,14 @@ These hold for the code that runs a session, whatever the list, the saved boxes 
 - A waiting fact that's picked comes with its turnaround, if that's listed and waiting. The only exception is one fact at most, in a session that's exactly at its size.
 - Facts that are catching up are picked before any other waiting fact. They may still wait for room behind the reviews.
 - If boxes 1 and 2 are empty, the first waiting fact in line is picked. With a size of 3 or more, so is its turnaround, if that's listed and waiting.
+- Each session adds one to the count of sessions without new work, and only a fact's first answer clears it. Once it's 2 or more, the first waiting fact in line is picked just if the size leaves a place after boxes 1 and 2, and one review if there's any. With two such places, so is its turnaround, if that's listed and waiting.
 
 These hold for the command that practices:
 - A session gets every fact of the list that was read, that list's time limit, the boxes that were read, and the facts that are picked from that list and those boxes. A list is only accepted with two facts or more, and the boxes only start afresh if their file is missing.
 - The question that's sent to be shown is the session's next one, and the answer is judged against that same fact.
 - The number that's judged is the one on the typed line, with its sign. Its time is measured from before the question was first asked until after that line was read, by both the monotonic clock and the date, and the longer time counts.
 - The child is only told how an answer went once a durable save of its boxes has succeeded. No save in a session puts back older boxes, and a session with nothing due is saved too.
+- The progress is read once, and each save is made on the condition that the file still has the bytes that this session last read or saved. The library's check of that condition, and noticing that the folder was switched, are only tested.
 - Short of an error, it only ends when the questions run out or the child gives no answer. Which keys stop it is only tested.
 
 These hold for the command that edits:
@@ -98,6 +100,6 @@ Only practice saves the boxes, and only an edit saves the list or makes a folder
 - That saved boxes read back the same, and last through kills, power cuts, a full disk and two commands at once. A simulated child plays run after run against a model of the spec, knowing only what's printed.
 - The exact intervals in the table, that each session has a new order, and that time counts while the computer sleeps.
 - That a session with no misses doesn't leave a family for the end, unless only two or three facts are due (see NOTES.md).
-- Running the editor, that it opens on the current list, saying where a draft is, keeping an edit in a file through Ctrl-C or a closed window, and refusing an edit if the list changed meanwhile.
-- The status command, the choice of folder, and refusing one that's missing.
+- Running the editor, that it opens on the current list, saying where a draft is and whether an edit whose save failed is in use, keeping an edit in a file through Ctrl-C or a closed window, and refusing an edit if the list changed meanwhile.
+- The status command, the choice of folder, refusing one that's missing or can't be edited in, and that the advice for a new child runs in a shell.
 - Telling which links lead out of the folder.
