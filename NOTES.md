@@ -49,6 +49,7 @@ None.
 - If an edit's save fails but the list holds its text, the parent is told that it's in use, but may not last a power cut. If the disk fails and the list can't be read back either, they're told that it may or may not be in use. Either way it's also kept as a draft, or else printed, and the exit code is 1.
 - An accepted edit that's exactly the text first put in the editor, even after going back to mend it, gets "Nothing was changed." and advice on editors that don't wait, with exit code 0. It's saved like any other, so the starter list becomes facts.txt if there was none.
 - If the editor fails, or drill is told to stop while it's open, the list stays, and the parent is told which file holds what they saved. That draft is the editor's own file, tmp-…-draft.txt beside the list, and a request that comes at the very moment that the editor exits can leave it too. After the editor exits, Ctrl-C or another request to stop waits for the save, for up to 5 seconds or until a second Ctrl-C.
+- If the folder's link is switched while the editor is open, the edit fails with "no such file or folder", and neither list changes. Its text is left in tmp-…-draft.txt in the first folder, though the message names that file by the link.
 - An edit can be lost to `kill -9`, a power cut, or a failing disk with nowhere to print, in the moment between the editor's exit and the save.
 - An edit turns each byte that isn't UTF-8 into U+FFFD. That's a mistake in a fact, but in a comment it's saved without a word, even if the edit says that nothing was changed.
 - If the folder that `--dir` names is missing, practice and status say how to start a new child there, on standard error, and exit with 1. A folder with no list gets the starter list, whose session size is 20. Without `--dir`, any command makes the usual folder.
