@@ -1,38 +1,15 @@
-// These tests run the real main on a simulated machine, with a stand-in for the parent's editor.
-import tasks
+// Tests of the edit command. ADD and EXIT steer the stand-in editor, which is in scenes.tests.
 import unix
 import server/scenarios {
   CommandResult, HostProcess, becomes_true, main_host, power_loss, read_file, remove_file,
   run_command, set_disk_fault, start_command, wait, write_file,
 }
-import ./main
+import ./scenes { one_family, printed, with_child }
 
-const old_list = "time limit: 5\n7 x 8, 8 x 7\n"
-
-// The editor adds the text in ADD to the file, after taking out any "oops" that's already there.
-// It then takes a second to exit, with the code in EXIT.
-fn fake_editor() -> u8 {
-  path: Path = "{Env.get("APP_FILE") else panic("the shell is told which file to edit")}"
-  text = io.read_text(path) catch _ { return 1 }
-  added = if text.contains("oops") { "" } else { "{Env.get("ADD") else ""}" }
-  io.save(path, text.replace("oops", "") + added) catch _ { return 1 }
-  _ = tasks.sleep(1s)
-  if Env.get("EXIT") is not none { 1 } else { 0 }
-}
-
-fn with_editor(scene: fn()) {
-  scenarios.run(
-    main.main,
-    autostart: false,
-    settings: ["EDITOR=ed"],
-    files: [("kid/facts.txt", old_list)],
-    other_programs: _ => fake_editor(),
-    scene,
-  )
-}
+const old_list = one_family
 
 test "a good edit is saved just as it was typed" with scenarios {
-  with_editor(() => {
+  with_child(old_list, () => {
     expect run_command("ADD='2+3 # new' --dir kid edit")
       == CommandResult { stdout: "Saved 3 facts, with a time limit of 5s.\n" }
     expect read_file("kid/facts.txt") == old_list + "2+3 # new"
@@ -40,7 +17,7 @@ test "a good edit is saved just as it was typed" with scenarios {
 }
 
 test "a saved edit gives its session size" with scenarios {
-  with_editor(() => {
+  with_child(old_list, () => {
     write_file("kid/facts.txt", "time limit: 6\n1..10 + 1..10, 1..10 x 1..10\n")
     expect run_command("ADD='session size: 20' --dir kid edit") == CommandResult {
       stdout: "Saved 200 facts, with a time limit of 6s and a session size of 20.\n",
@@ -50,7 +27,7 @@ test "a saved edit gives its session size" with scenarios {
 
 test "a bad range or session size is kept as a draft, like any mistake" with scenarios {
   added = each("3..2 x 5", "1..100 x 0..100", "session size: 1")
-  with_editor(() => {
+  with_child(old_list, () => {
     run = run_command("ADD='{added}' --dir kid edit")
     expect run.exit_code == 1 and run.stderr.contains("\n  line 3: ")
     expect read_file("kid/facts.txt") == old_list
@@ -64,14 +41,14 @@ fn unchanged_notice(folder: Str) -> Text {
 }
 
 test "an editor that hands the text straight back isn't told that it was saved" with scenarios {
-  with_editor(() => {
+  with_child(old_list, () => {
     expect run_command("--dir kid edit") == CommandResult { stdout: unchanged_notice("kid") }
     expect read_file("kid/facts.txt") == old_list
   })
 }
 
 test "the first edit begins with the starter list" with scenarios {
-  with_editor(() => {
+  with_child(old_list, () => {
     expect run_command("--dir new edit").exit_code == 0
     expect read_file("new/facts.txt") == fact_list.starter
   })
@@ -80,7 +57,7 @@ test "the first edit begins with the starter list" with scenarios {
 test "only an edit that ends unlike it began is told that it was saved" with scenarios {
   (folder, given) = each(("kid", old_list), ("new", fact_list.starter))
   (change, is_second_try) = (each("", " ", "# a comment", "7x8"), each(false, true))
-  with_editor(() => {
+  with_child(old_list, () => {
     mistake = if is_second_try { "oops" } else { "" }
     parent = start_command("ADD='{mistake}{change}' --dir {folder} edit", has_terminal: true)
     if is_second_try {
@@ -96,7 +73,7 @@ test "only an edit that ends unlike it began is told that it was saved" with sce
 }
 
 test "each edit with a mistake gets its own draft, and the list stays" with scenarios {
-  with_editor(() => {
+  with_child(old_list, () => {
     run = run_command("ADD=oops --dir kid edit")
     expect run.exit_code == 1
     expect run.stderr.lines() == [
@@ -117,7 +94,7 @@ fn wait_for_offer(parent: HostProcess, draft: Str) {
 }
 
 test "at a terminal the parent can go back to their edit and mend it" with scenarios {
-  with_editor(() => {
+  with_child(old_list, () => {
     parent = start_command("ADD=2+3,oops --dir kid edit", has_terminal: true)
     wait_for_offer(parent, "draft-1.txt")
     expect read_file("kid/draft-1.txt") == old_list + "2+3,oops"
@@ -129,7 +106,7 @@ test "at a terminal the parent can go back to their edit and mend it" with scena
 }
 
 test "a draft that the parent has added to isn't removed" with scenarios {
-  with_editor(() => {
+  with_child(old_list, () => {
     parent = start_command("ADD=oops --dir kid edit", has_terminal: true)
     wait_for_offer(parent, "draft-1.txt")
     write_file("kid/draft-1.txt", old_list + "12 x 12")
@@ -144,7 +121,7 @@ type Meanwhile = nothing | rewritten | removed | name_reused
 
 test "a saved edit removes the text that it kept, and no other" with scenarios {
   meanwhile = each(Meanwhile.all)
-  with_editor(() => {
+  with_child(old_list, () => {
     parent = start_command("ADD=2+3,oops --dir kid edit", has_terminal: true)
     wait_for_offer(parent, "draft-1.txt")
     match meanwhile {
@@ -165,7 +142,7 @@ test "a saved edit removes the text that it kept, and no other" with scenarios {
 }
 
 test "a list that's already broken can be mended" with scenarios {
-  with_editor(() => {
+  with_child(old_list, () => {
     write_file("kid/facts.txt", old_list + "oops")
     expect run_command("--dir kid edit").exit_code == 0
     expect read_file("kid/facts.txt") == old_list
@@ -173,7 +150,7 @@ test "a list that's already broken can be mended" with scenarios {
 }
 
 test "a broken list that comes back unchanged is still refused" with scenarios {
-  with_editor(() => {
+  with_child(old_list, () => {
     write_file("kid/facts.txt", old_list + "9-2")
     run = run_command("--dir kid edit")
     expect run.exit_code == 1 and run.stdout == ""
@@ -182,7 +159,7 @@ test "a broken list that comes back unchanged is still refused" with scenarios {
 }
 
 test "a missing or failing editor changes nothing" with scenarios {
-  with_editor(() => {
+  with_child(old_list, () => {
     hint = "drill: set VISUAL or EDITOR to your editor, as in: EDITOR=nano drill edit\n"
     expect run_command("EDITOR= --dir kid edit") == CommandResult { exit_code: 1, stderr: hint }
     expect run_command("EXIT=1 --dir kid edit") == CommandResult {
@@ -198,7 +175,7 @@ test "a missing or failing editor changes nothing" with scenarios {
 }
 
 test "of two edits at once, the later is kept as a draft" with scenarios {
-  with_editor(() => {
+  with_child(old_list, () => {
     first = start_command("ADD=2+3 --dir kid edit")
     wait(500ms)
     second = start_command("ADD=4+5 --dir kid edit")
@@ -210,12 +187,12 @@ test "of two edits at once, the later is kept as a draft" with scenarios {
 }
 
 test "an edit during a session loses neither the edit nor an answer" with scenarios {
-  with_editor(() => {
+  with_child(old_list, () => {
     child = start_command("--dir kid")
     expect run_command("ADD=2+3 --dir kid edit").exit_code == 0
     child.type_text("56\n56\n")
     expect child.wait_for_exit(1s) == 0
-    expect run_command("--dir kid status").stdout.lines()[..2]
+    expect printed("--dir kid status")[..2]
       == ["Box 1 (every session): 2 + 3", "Box 2 (every session): 7 × 8, 8 × 7"]
   })
 }
@@ -225,7 +202,7 @@ test "an edit that can't be kept on the disk is printed in full" with scenarios 
     ("2+3 # good", "drill: kid/facts.txt: "),
     ("2+3 # bad\n9-2", "drill: the list needs mending"),
   )
-  with_editor(() => {
+  with_child(old_list, () => {
     parent = start_command("ADD='{added}' --dir kid edit")
 
     // By now the editor has saved its file, but it hasn't exited.
@@ -239,7 +216,7 @@ test "an edit that can't be kept on the disk is printed in full" with scenarios 
 }
 
 test "a good edit that can't replace the list is kept as a draft" with scenarios {
-  with_editor(() => {
+  with_child(old_list, () => {
     parent = start_command("ADD=2+3 --dir kid edit")
     wait(500ms)
     main_host().edit_disk(disk => disk.denied.push("kid/facts.txt"))
@@ -257,7 +234,7 @@ test "whichever disk call fails after the editor, the parent is shown where the 
     with scenarios {
   (added, calls_that_work) = (each("2+3 ", "9-2 "), each(0..60))
   typed = old_list + added
-  with_editor(() => {
+  with_child(old_list, () => {
     parent = start_command("ADD='{added}' --dir kid edit")
     wait(500ms)
     main_host().edit_disk(disk => disk.failing_calls.push(calls_that_work))
@@ -275,7 +252,7 @@ test "whichever disk call fails after the editor, the parent is shown where the 
 }
 
 test "Ctrl-C just after the editor exits doesn't lose the edit" with scenarios {
-  with_editor(() => {
+  with_child(old_list, () => {
     parent = start_command("ADD=2+3 --dir kid edit")
     wait(500ms)
 
@@ -290,7 +267,7 @@ test "Ctrl-C just after the editor exits doesn't lose the edit" with scenarios {
 
 test "closing the window just after the editor exits leaves a refused edit in a draft"
     with scenarios {
-  with_editor(() => {
+  with_child(old_list, () => {
     parent = start_command("ADD='9 - 2' --dir kid edit")
     wait(500ms)
 
@@ -310,7 +287,7 @@ test "whenever it's asked to stop, the edit is in the list or in a file that the
   (added, tenths) = (each("2+3 ", "9-2 "), each(0..12))
   signal: unix.SignalKind = each(:int, :term, :hup, :quit)
   typed = old_list + added
-  with_editor(() => {
+  with_child(old_list, () => {
     parent = start_command("ADD='{added}' --dir kid edit")
 
     // From here the editor has saved its file. It exits after 500 ms more.
@@ -328,7 +305,7 @@ test "whenever it's asked to stop, the edit is in the list or in a file that the
 test "whatever fails during an edit, the list works and what's said to be kept is" with scenarios {
   (added, is_good) = each(("2+3 ", true), ("9-2 ", false))
   typed = old_list + added
-  with_editor(() => {
+  with_child(old_list, () => {
     run = simulate(() => run_command("ADD='{added}' --dir kid edit"))
     power_loss()
     list = read_file("kid/facts.txt")
@@ -341,7 +318,7 @@ test "whatever fails during an edit, the list works and what's said to be kept i
 }
 
 test "a parent who stops mending keeps every draft" with scenarios {
-  with_editor(() => {
+  with_child(old_list, () => {
     parent = start_command("ADD=9-2, --dir kid edit", has_terminal: true)
     wait_for_offer(parent, "draft-1.txt")
     parent.type_text("\r")
@@ -355,7 +332,7 @@ test "a parent who stops mending keeps every draft" with scenarios {
 }
 
 test "no edit touches the boxes" with scenarios {
-  with_editor(() => {
+  with_child(old_list, () => {
     _ = run_command("--dir kid", input: "56\n54\n")
     saved = read_file("kid/progress.json")
     _ = run_command("{each("ADD=2+3", "ADD=oops", "ADD=2+3 EXIT=1")} --dir kid edit")
@@ -366,7 +343,7 @@ test "no edit touches the boxes" with scenarios {
 const in_use = "drill: your edit is in use, but may not last a power cut"
 
 test "an edit whose last sync fails is said to be in use" with scenarios {
-  with_editor(() => {
+  with_child(old_list, () => {
     parent = start_command("ADD=5x5 --dir kid edit")
     wait(500ms)
 
@@ -384,7 +361,7 @@ test "an edit whose last sync fails is said to be in use" with scenarios {
 
 test "whichever disk calls fail, what's said of whether the edit is in use is true" with scenarios {
   (added, calls_that_work, failures) = (each("2+3 ", "9-2 ", ""), each(0..60), each(1, 100))
-  with_editor(() => {
+  with_child(old_list, () => {
     parent = start_command("ADD='{added}' --dir kid edit")
     wait(500ms)
     main_host().edit_disk(disk => {

@@ -6,15 +6,15 @@ import server/scenarios {
   start_command, wait, write_file,
 }
 import extra/tui
-import ./main
 import ./model { Model, draw_verdict }
+import ./scenes { one_family, printed, with_child }
 
 // Only the two facts of a family share an answer, so one that's judged against another is wrong.
 const pool: List<Text> = ["2 × 3", "3 × 2", "2 + 3", "3 + 2", "7 × 8", "8 × 7", "5 × 5", "9 + 0"]
 
-fn write_list(listed: [Text], time_limit: Duration, session_size: Int? = none) {
+fn list_of(listed: [Text], time_limit: Duration, session_size: Int? = none) -> Text {
   pace = if session_size is some(size) { "session size: {size}\n" } else { "" }
-  write_file("kid/facts.txt", "time limit: {time_limit.seconds()}\n{pace}{listed.join(", ")}\n")
+  "time limit: {time_limit.seconds()}\n{pace}{listed.join(", ")}\n"
 }
 
 fn right_answer(name: Str) -> Int {
@@ -97,7 +97,7 @@ fn joined(names: [Text], if_empty: Str) -> Text {
 }
 
 fn check_status(kept: Model, listed: [Text], size: Int? = none) {
-  lines = run_command("--dir kid status").stdout.lines().map(line => "{line}")
+  lines = printed("--dir kid status")
   for box in 1..=5 {
     names =
       listed.filter(name => kept.box(name) == box and (size is none or not kept.is_waiting(name)))
@@ -120,7 +120,7 @@ fn check_status(kept: Model, listed: [Text], size: Int? = none) {
 
 // Each time that the parent changes the list, they choose one of the session sizes.
 fn follow_model(seed: Int, sizes: [Int?]) {
-  scenarios.run(main.main, autostart: false, () => {
+  with_child(() => {
     var size: Int? = none
     var rng = random.new(seed), kept = Model.new(), listed = List<Text>(), time_limit = 0s
     for run in 0..14 {
@@ -129,7 +129,7 @@ fn follow_model(seed: Int, sizes: [Int?]) {
         listed = rng.sample(pool, rng.between(2, pool.size))
         time_limit = 1s * rng.between(2, 9)
         size = sizes[rng.below(sizes.size)]
-        write_list(listed, time_limit, size)
+        write_file("kid/facts.txt", list_of(listed, time_limit, size))
       }
 
       play(edit rng, edit kept, listed, time_limit, size)
@@ -150,9 +150,7 @@ fn saved_progress() -> Text? { read_file("kid/progress.json") }
 
 test "every kind of answer from every box is kept once it's told" with scenarios {
   (box, verdict, how) = (each(1..=5), each(Verdict.all), each(Stop.all))
-  scenarios.run(main.main, autostart: false, () => {
-    write_list(["7 × 8", "2 + 3"], 5s)
-
+  with_child(list_of(["7 × 8", "2 + 3"], 5s), () => {
     // Both facts have rested for as long as any does, so there's a second question to stop at.
     card = "\"box\":{box},\"sat_out\":11"
     write_file("kid/progress.json", "\{\"cards\":\{\"7 × 8\":\{{card}},\"2 + 3\":\{{card}}}}")
@@ -185,8 +183,7 @@ table after_answers(count: Int) -> (Size, Bool) {
 }
 
 test "whatever fails during a session, no answer that was told is lost" with scenarios {
-  scenarios.run(main.main, autostart: false, () => {
-    write_list(["7 × 8", "8 × 7"], 60s)
+  with_child(list_of(["7 × 8", "8 × 7"], 60s), () => {
     run = simulate(() => run_command("--dir kid", input: "54\n56\n56\n"))
     told = run.stdout.count("box")
     if run.exit_code == 0 { expect told == 3 }
@@ -201,9 +198,7 @@ test "whatever fails during a session, no answer that was told is lost" with sce
 }
 
 test "a session with nothing due says so only once it has been counted" with scenarios {
-  scenarios.run(main.main, autostart: false, () => {
-    write_list(["7 × 8", "8 × 7"], 5s)
-    write_file("kid/progress.json", `{"cards":{"7 × 8":{"box":3},"8 × 7":{"box":3}}}`)
+  with_child(one_family, `{"cards":{"7 × 8":{"box":3},"8 × 7":{"box":3}}}`, () => {
     set_disk_fault(:full)
     run = run_command("--dir kid")
     expect run.exit_code == 1 and run.stdout == "" and run.stderr.contains("kid/progress.json")
@@ -211,8 +206,7 @@ test "a session with nothing due says so only once it has been counted" with sce
 }
 
 test "two sessions at once lose no answer" with scenarios {
-  scenarios.run(main.main, autostart: false, () => {
-    write_list(["7 × 8", "8 × 7"], 60s)
+  with_child(list_of(["7 × 8", "8 × 7"], 60s), () => {
     runs = simulate(only: [], () => tasks.map_index(2, _ => run_command("--dir kid", "56\n56\n")))
     played = runs.count(run => run.exit_code == 0)
     expect played > 0 and runs.count(run => run.stderr.contains("already running")) == 2 - played
@@ -221,37 +215,33 @@ test "two sessions at once lose no answer" with scenarios {
 }
 
 // Types the line at the first question about a family, and returns what the program says to it.
-fn reply_to(family: [Text], line: Str) -> Text {
-  write_list(family, 5s)
-  "{run_command("--dir kid", input: "{line}\n").stdout.lines()[2]}"
-}
+fn reply_to(line: Str) -> Text { printed("--dir kid", "{line}\n")[2] }
 
 test "only the very number is right" with scenarios {
-  scenarios.run(main.main, autostart: false, () => {
+  with_child(one_family, () => {
     // The last two are 56 in their last 18 digits, and in their low 64 bits.
     near_miss =
       each("-56", "-056", "55", "57", "65", "560", "1000000000000000056", "18446744073709551672")
-    expect reply_to(["7 × 8", "8 × 7"], near_miss).starts_with("Not quite")
+    expect reply_to(near_miss).starts_with("Not quite")
   })
 }
 
 test "a number that's too large isn't taken for 0" with scenarios {
-  scenarios.run(main.main, autostart: false, () => {
-    expect reply_to(["0 × 8", "8 × 0"], "99999999999999999999").starts_with("Not quite")
+  with_child(list_of(["0 × 8", "8 × 0"], 5s), () => {
+    expect reply_to("99999999999999999999").starts_with("Not quite")
   })
 }
 
 test "the largest answer can be typed" with scenarios {
-  scenarios.run(main.main, autostart: false, () => {
-    family: List<Text> = ["999999999 × 999999998", "999999998 × 999999999"]
-    expect reply_to(family, "999999997000000002") == "Right! Up to box 2."
+  with_child(list_of(["999999999 × 999999998", "999999998 × 999999999"], 5s), () => {
+    expect reply_to("999999997000000002") == "Right! Up to box 2."
   })
 }
 
 test "the right digits among other marks are no answer" with scenarios {
-  scenarios.run(main.main, autostart: false, () => {
+  with_child(one_family, () => {
     slip = each("--56", "+56", "56-", "5 6", "56.5", "56 57", "=56")
-    expect reply_to(["7 × 8", "8 × 7"], slip) == "Type a number, or q to stop."
+    expect reply_to(slip) == "Type a number, or q to stop."
   })
 }
 
@@ -260,8 +250,7 @@ test "the parent's time limit holds to the millisecond" with scenarios {
   (took, expected) =
     each((2499ms, "Right! Up to box 2."), (2501ms, "Right, but a little slow. It stays in box 1."))
 
-  scenarios.run(main.main, autostart: false, () => {
-    write_file("kid/facts.txt", "time limit: 2.5\n7 x 8, 8 x 7\n")
+  with_child("time limit: 2.5\n7 x 8, 8 x 7\n", () => {
     child = start_command("--dir kid")
 
     // The time that it takes to save the first answer isn't counted against the second.
@@ -281,8 +270,7 @@ test "the parent's time limit holds to the millisecond" with scenarios {
 fn close_lid(length: Duration) { move_clock(length) }
 
 test "an answer that comes after the computer slept for an hour is slow" with scenarios {
-  scenarios.run(main.main, autostart: false, () => {
-    write_list(["7 × 8", "8 × 7"], 5s)
+  with_child(one_family, () => {
     var child = Child.start()
     for _ in 0..2 { _ = child.read_line() }
     close_lid(1h)
@@ -299,8 +287,7 @@ type Delays = List<Delay> where it.size <= 5
 
 test "an answer is fast just when it came in time, however that time was spent" (delays: Delays)
     with scenarios {
-  scenarios.run(main.main, autostart: false, () => {
-    write_list(["7 × 8", "8 × 7"], 45s)
+  with_child(list_of(["7 × 8", "8 × 7"], 45s), () => {
     var child = Child.start(), passed = 0s
     for _ in 0..2 { _ = child.read_line() }
     for delay in delays {
@@ -324,8 +311,7 @@ test "an answer is fast just when it came in time, however that time was spent" 
 }
 
 test "setting the date back buys no time" with scenarios {
-  scenarios.run(main.main, autostart: false, () => {
-    write_list(["7 × 8", "8 × 7"], 5s)
+  with_child(one_family, () => {
     var child = Child.start()
     for _ in 0..2 { _ = child.read_line() }
     move_clock(-1h)
@@ -341,8 +327,7 @@ fn screen_lines(child: HostProcess) -> List<Text> {
 }
 
 test "at a terminal the question on the screen is the one that's judged" with scenarios {
-  scenarios.run(main.main, autostart: false, () => {
-    write_list(pool, 5s)
+  with_child(list_of(pool, 5s), () => {
     child = start_command("--dir kid", has_terminal: true)
     var expected = Model.new()
     expected.begin_session(pool)
@@ -363,12 +348,10 @@ test "at a terminal the question on the screen is the one that's judged" with sc
 }
 
 test "each session has a new order" with scenarios {
-  is_paced = each(false, true)
-  scenarios.run(main.main, autostart: false, () => {
-    // Twenty families have so many orders that no two of these runs will share one by chance.
-    var listed = List<Text>(), orders = Set<Text>()
-    for number in 1..=20 { listed.push("0 × {number}") }
-    if is_paced { write_list(listed + ["1 × 1..9"], 5s, 20) } else { write_list(listed, 5s) }
+  // Twenty families have so many orders that no two of these runs will share one by chance.
+  list = each(list_of(["0 × 1..20"], 5s), list_of(["0 × 1..20", "1 × 1..9"], 5s, 20))
+  with_child(list, () => {
+    var orders = Set<Text>()
     for _ in 0..12 {
       // With the same start each time, only the shuffle can make the order differ.
       write_file("kid/progress.json", `{}`)

@@ -1,0 +1,45 @@
+// Helpers for the tests that run the real main on a simulated machine.
+import io
+import tasks
+import server/scenarios { run_command, write_file }
+import ./main
+
+// One family has one answer, so the same input suits either order of the questions.
+pub const one_family = "time limit: 5\n7 x 8, 8 x 7\n"
+
+// The folder that's used when there's no --dir.
+pub const usual_folder = "/home/kid/.local/share/drill"
+
+// Plays the scene on a machine that has this list and this progress in a child's folder. With
+// neither, the folder isn't there.
+pub fn with_child(list: Str? = none, progress: Str? = none, folder: Str = "kid", scene: fn()) {
+  scenarios.run(
+    main.main,
+    autostart: false,
+    settings: ["HOME=/home/kid", "EDITOR=ed"],
+    other_programs: _ => fake_editor(),
+    () => {
+      if list is some(text) { write_file("{folder}/facts.txt", text) }
+      if progress is some(text) { write_file("{folder}/progress.json", text) }
+      scene()
+    },
+  )
+}
+
+// The editor adds the text in ADD to the file, after taking out any "oops" that's already there.
+// It then takes a second to exit, and fails if EXIT is set.
+fn fake_editor() -> u8 {
+  path: Path = "{Env.get("APP_FILE") else panic("the shell is told which file to edit")}"
+  text = io.read_text(path) catch _ { return 1 }
+  added = if text.contains("oops") { "" } else { "{Env.get("ADD") else ""}" }
+  io.save(path, text.replace("oops", "") + added) catch _ { return 1 }
+  _ = tasks.sleep(1s)
+  if Env.get("EXIT") is not none { 1 } else { 0 }
+}
+
+// Runs a command that has to succeed, and returns the lines that it printed.
+pub fn printed(arguments: Str, input: [u8] = []) -> List<Text> {
+  run = run_command(arguments, input: input)
+  expect run.exit_code == 0 and run.stderr == ""
+  run.stdout.lines().map(line => "{line}")
+}
