@@ -7,15 +7,10 @@ import server/scenarios {
 }
 import extra/tui
 import ./model { Model, draw_verdict }
-import ./scenes { one_family, printed, with_child }
+import ./scenes { list_of, one_family, printed, with_child }
 
 // Only the two facts of a family share an answer, so one that's judged against another is wrong.
 const pool: List<Text> = ["2 × 3", "3 × 2", "2 + 3", "3 + 2", "7 × 8", "8 × 7", "5 × 5", "9 + 0"]
-
-fn list_of(listed: [Text], time_limit: Duration, session_size: Int? = none) -> Text {
-  pace = if session_size is some(size) { "session size: {size}\n" } else { "" }
-  "time limit: {time_limit.seconds()}\n{pace}{listed.join(", ")}\n"
-}
 
 fn right_answer(name: Str) -> Int {
   [left, sign, right] = name.words().list() else panic("{name} isn't a question")
@@ -129,7 +124,7 @@ fn follow_model(seed: Int, sizes: [Int?]) {
         listed = rng.sample(pool, rng.between(2, pool.size))
         time_limit = 1s * rng.between(2, 9)
         size = sizes[rng.below(sizes.size)]
-        write_file("kid/facts.txt", list_of(listed, time_limit, size))
+        write_file("kid/facts.txt", list_of(listed.join(", "), time_limit, size))
       }
 
       play(edit rng, edit kept, listed, time_limit, size)
@@ -150,7 +145,7 @@ fn saved_progress() -> Text? { read_file("kid/progress.json") }
 
 test "every kind of answer from every box is kept once it's told" with scenarios {
   (box, verdict, how) = (each(1..=5), each(Verdict.all), each(Stop.all))
-  with_child(list_of(["7 × 8", "2 + 3"], 5s), () => {
+  with_child(list_of("7 × 8, 2 + 3", 5s), () => {
     // Both facts have rested for as long as any does, so there's a second question to stop at.
     card = "\"box\":{box},\"sat_out\":11"
     write_file("kid/progress.json", "\{\"cards\":\{\"7 × 8\":\{{card}},\"2 + 3\":\{{card}}}}")
@@ -183,7 +178,7 @@ table after_answers(count: Int) -> (Size, Bool) {
 }
 
 test "whatever fails during a session, no answer that was told is lost" with scenarios {
-  with_child(list_of(["7 × 8", "8 × 7"], 60s), () => {
+  with_child(list_of("7 × 8, 8 × 7", 60s), () => {
     run = simulate(() => run_command("--dir kid", input: "54\n56\n56\n"))
     told = run.stdout.count("box")
     if run.exit_code == 0 { expect told == 3 }
@@ -206,7 +201,7 @@ test "a session with nothing due says so only once it has been counted" with sce
 }
 
 test "two sessions at once lose no answer" with scenarios {
-  with_child(list_of(["7 × 8", "8 × 7"], 60s), () => {
+  with_child(list_of("7 × 8, 8 × 7", 60s), () => {
     runs = simulate(only: [], () => tasks.map_index(2, _ => run_command("--dir kid", "56\n56\n")))
     played = runs.count(run => run.exit_code == 0)
     expect played > 0 and runs.count(run => run.stderr.contains("already running")) == 2 - played
@@ -227,13 +222,13 @@ test "only the very number is right" with scenarios {
 }
 
 test "a number that's too large isn't taken for 0" with scenarios {
-  with_child(list_of(["0 × 8", "8 × 0"], 5s), () => {
+  with_child(list_of("0 × 8, 8 × 0", 5s), () => {
     expect reply_to("99999999999999999999").starts_with("Not quite")
   })
 }
 
 test "the largest answer can be typed" with scenarios {
-  with_child(list_of(["999999999 × 999999998", "999999998 × 999999999"], 5s), () => {
+  with_child(list_of("999999999 × 999999998, 999999998 × 999999999", 5s), () => {
     expect reply_to("999999997000000002") == "Right! Up to box 2."
   })
 }
@@ -287,7 +282,7 @@ type Delays = List<Delay> where it.size <= 5
 
 test "an answer is fast just when it came in time, however that time was spent" (delays: Delays)
     with scenarios {
-  with_child(list_of(["7 × 8", "8 × 7"], 45s), () => {
+  with_child(list_of("7 × 8, 8 × 7", 45s), () => {
     var child = Child.start(), passed = 0s
     for _ in 0..2 { _ = child.read_line() }
     for delay in delays {
@@ -327,7 +322,7 @@ fn screen_lines(child: HostProcess) -> List<Text> {
 }
 
 test "at a terminal the question on the screen is the one that's judged" with scenarios {
-  with_child(list_of(pool, 5s), () => {
+  with_child(list_of(pool.join(", "), 5s), () => {
     child = start_command("--dir kid", has_terminal: true)
     var expected = Model.new()
     expected.begin_session(pool)
@@ -349,7 +344,7 @@ test "at a terminal the question on the screen is the one that's judged" with sc
 
 test "each session has a new order" with scenarios {
   // Twenty families have so many orders that no two of these runs will share one by chance.
-  list = each(list_of(["0 × 1..20"], 5s), list_of(["0 × 1..20", "1 × 1..9"], 5s, 20))
+  list = each(list_of("0 × 1..20", 5s), list_of("0 × 1..20, 1 × 1..9", 5s, 20))
   with_child(list, () => {
     var orders = Set<Text>()
     for _ in 0..12 {

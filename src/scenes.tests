@@ -10,6 +10,11 @@ pub const one_family = "time limit: 5\n7 x 8, 8 x 7\n"
 // The folder that's used when there's no --dir.
 pub const usual_folder = "/home/kid/.local/share/drill"
 
+pub fn list_of(entries: Str, time_limit: Duration = 6s, size: Int? = none) -> Text {
+  pace = if size is some(facts) { "session size: {facts}\n" } else { "" }
+  "time limit: {time_limit.seconds()}\n{pace}{entries}\n"
+}
+
 // Plays the scene on a machine that has this list and this progress in a child's folder. With
 // neither, the folder isn't there.
 pub fn with_child(list: Str? = none, progress: Str? = none, folder: Str = "kid", scene: fn()) {
@@ -42,4 +47,17 @@ pub fn printed(arguments: Str, input: [u8] = []) -> List<Text> {
   run = run_command(arguments, input: input)
   expect run.exit_code == 0 and run.stderr == ""
   run.stdout.lines().map(line => "{line}")
+}
+
+// The status that has these five boxes, and then these lines.
+pub fn status_of(contents: [Str; 5], lines: List<Text>) -> List<Text> {
+  boxes_shown: List<Text> = [
+    "Box 1 (every session): {contents[0]}",
+    "Box 2 (every session): {contents[1]}",
+    "Box 3 (every 3 sessions): {contents[2]}",
+    "Box 4 (every 6 sessions): {contents[3]}",
+    "Box 5 (every 12 sessions): {contents[4]}",
+  ]
+
+  boxes_shown + lines
 }
