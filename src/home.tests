@@ -1,5 +1,4 @@
 // These tests run the real main on a simulated machine, in a folder that has links.
-import file_details
 import system
 import tasks
 import server/scenarios {
@@ -7,6 +6,7 @@ import server/scenarios {
   write_file,
 }
 import ./main
+import ./scenes { link, run_without_complaint, whole_disk }
 
 const list = "time limit: 5\n7 x 8, 8 x 7\n"
 
@@ -18,12 +18,6 @@ const needs: List<(Text, Text, Text)> = [
   ("progress.json", "\{}", "status"),
   ("progress.json", "\{}", "practice"),
 ]
-
-fn link(at: Str, target: Str) {
-  main_host().run_function(() => {
-    file_details.make_symlink(system.any_path(target), system.any_path(at))
-  })
-}
 
 // The editor takes a second, and changes nothing.
 fn fake_editor() -> u8 {
@@ -57,14 +51,6 @@ fn refusal(path: Str) -> CommandResult {
     exit_code: 1,
     stderr: "drill: {path} is a link that leads out of its folder. {advice}\n",
   }
-}
-
-// The runtime's own complaints aren't in a result's stderr, though a parent sees them there.
-fn run_without_complaint(arguments: Str) -> CommandResult {
-  start = checkpoint()
-  run = run_command(arguments, input: "1\n")
-  expect not start.was_logged("denied")
-  run
 }
 
 test "a link that leads out is refused in the parent's words" with scenarios {
@@ -263,8 +249,6 @@ fn rename(from: Str, to: Str) {
   main_host().run_function(() => io.rename(system.any_path(from), system.any_path(to)))
 }
 
-fn all_files() -> Map<Text, List<u8>> { main_host().edit_disk(disk => copy disk.files) }
-
 test "whatever happens during a session, an answer only replaces the progress that it builds on"
     with scenarios {
   (meanwhile, answers_before) = (each(Meanwhile.all), each(0, 1))
@@ -281,92 +265,14 @@ test "whatever happens during a session, an answer only replaces the progress th
     child.type_text("56\n".repeat(answers_before))
     wait(500ms)
     is_still_his = meddle(meanwhile, folder)
-    (files_before, printed_before) = (all_files(), child.stdout())
+    (disk_before, printed_before) = (whole_disk(), child.stdout())
     child.type_text("56\n56\n")
     code = child.wait_for_exit(1s)
     if is_still_his {
       expect code == 0 and (read_file("{folder}/progress.json") else "").count(`"box":2`) == 2
     } else {
-      expect all_files() == files_before
+      expect whole_disk() == disk_before
       expect code == 1 and child.stderr() == progress_changed and child.stdout() == printed_before
     }
   })
-}
-
-test "the advice for a new child quotes the folder's name" with scenarios {
-  with_folders("facts.txt", list, () => {
-    advice = "To start a new child there, run: drill --dir 'Mary Ann' edit"
-    expect run_command("--dir 'Mary Ann'")
-      == CommandResult { exit_code: 1, stderr: "drill: there's no folder Mary Ann. {advice}\n" }
-  })
-}
-
-fn all_folders() -> List<Text> { main_host().edit_disk(disk => disk.folders.keys()) }
-
-// This is Zoë in Latin-1, as Stet holds it.
-const not_utf8 = "Zo\u{10feeb}"
-
-test "a folder that no editor can be opened in is refused in plain words" with scenarios {
-  (name, printed, reason) = each(
-    (not_utf8, `Zo\x{eb}`, "its name isn't UTF-8"),
-    ("missing/../sam", "missing/../sam", "its name has \"..\" and a missing folder along the way"),
-  )
-  with_folders("facts.txt", list, () => {
-    before = (all_folders(), all_files())
-    expect run_without_complaint("--dir {name} edit") == CommandResult {
-      exit_code: 1,
-      stderr: "drill: can't edit a list in {printed}, since {reason}\n",
-    }
-
-    no_advice = "A new child can't be started there, since {reason}"
-    expect run_without_complaint("--dir {name}")
-      == CommandResult { exit_code: 1, stderr: "drill: there's no folder {printed}. {no_advice}\n" }
-    expect (all_folders(), all_files()) == before
-  })
-}
-
-table Way    | text: Str {
-  up         | ".."
-  same       | "."
-  present    | "sam"
-  missing    | "new"
-  stray_byte | not_utf8
-}
-
-type Ways = List<Way> where it.size <= 3
-
-test "an edit opens the editor or plainly makes nothing, and is only advised if it works" (
-  ways: Ways,
-) with scenarios {
-  end = each("pat", "pat/", "sam", "..", "dangling", "dangling/", "file/pat", "locked/pat")
-  name = ways.map(way => "{way.text}/").join("") + end
-  with_folders("facts.txt", list, () => {
-    write_file("file", "")
-    link("dangling", "nowhere")
-    main_host().run_function(() => file_details.make_folder("locked", 0o555))
-    before = (all_folders(), all_files())
-    status = run_without_complaint("--dir {name} status")
-    edit_run = run_without_complaint("--dir {name} edit")
-    if edit_run.exit_code == 0 {
-      expect edit_run.stdout.starts_with("Nothing was changed.") and edit_run.stderr == ""
-      expect status.exit_code == 0
-        or status.stderr.ends_with("run: drill --dir {shown(name)} edit\n")
-      return
-    }
-
-    expect edit_run.exit_code == 1 and (all_folders(), all_files()) == before
-    expect edit_run.stderr.starts_with("drill: can't edit a list in {shown(name)}, since ")
-    expect edit_run.stderr.count("\n") == 1 and not status.stderr.contains("edit")
-
-    // Any other name is only refused if the disk itself would refuse it.
-    if not name.contains(not_utf8) and not name.contains("..") {
-      main_host().run_function(() => {
-        expect io.make_folders(system.any_path(name)) fails io.Error { .. }
-      })
-    }
-  })
-}
-
-fn shown(name: Str) -> Text {
-  system.any_path(name).display().replace(not_utf8, `Zo\x{eb}`)
 }

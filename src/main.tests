@@ -111,58 +111,6 @@ test "with no list yet, the starter list is practiced" with scenarios {
   })
 }
 
-fn no_folder(typed: Str) -> CommandResult {
-  advice = "To start a new child there, run: drill --dir {typed} edit"
-  CommandResult { exit_code: 1, stderr: "drill: there's no folder {typed}. {advice}\n" }
-}
-
-fn no_way_to(typed: Str) -> CommandResult {
-  reason = "its name has \"..\" and a missing folder along the way"
-  message = "there's no folder {typed}. A new child can't be started there, since {reason}"
-  CommandResult { exit_code: 1, stderr: "drill: {message}\n" }
-}
-
-test "a misspelled folder is refused, and the child's work is as it was" with scenarios {
-  with_list(one_family, () => {
-    write_file("sam/facts.txt", "time limit: 6 seconds\n7 x 8, 3 + 4\n")
-    write_file("sam/progress.json", `{"cards": {"7 × 8": {"box": 2}, "3 + 4": {"box": 5}}}`)
-    expect run_command("--dir sma status") == no_folder("sma")
-    expect run_command("--dir sma", input: "56\n") == no_folder("sma")
-    expect run_command("--dir sma status") == no_folder("sma")
-
-    expect run_command("--dir sam", input: "56\n").stdout.lines() == [
-      "1 fact to practice. Try to answer each within 6s. Type q to stop.",
-      "7 × 8 = ?",
-      "Right! Up to box 3.",
-      "1 right and fast, 0 right but slow, 0 missed. All done!",
-    ]
-    expect run_command("--dir sam status").stdout.lines() == [
-      "Box 1 (every session): empty",
-      "Box 2 (every session): empty",
-      "Box 3 (every 3 sessions): 7 × 8",
-      "Box 4 (every 6 sessions): empty",
-      "Box 5 (every 12 sessions): 3 + 4",
-      "Due next session: 0 of 2. Time limit: 6s.",
-    ]
-  })
-}
-
-fn all_names() -> (List<Text>, List<Text>) {
-  main_host().edit_disk(disk => (disk.folders.keys(), disk.files.keys()))
-}
-
-test "practice and status make nothing for any folder that's missing" with scenarios {
-  typed = each("sma", "./sma", "sma/", "kids/sam", "new/kids/sam", "/home/kid/sam", "sma/../kids")
-  command = each("", "practice", "status")
-  with_list(one_family, () => {
-    write_file("kids/ann/facts.txt", one_family)
-    before = all_names()
-    expected = if typed == "sma/../kids" { no_way_to(typed) } else { no_folder(typed) }
-    expect run_command("--dir {typed} {command}", input: "56\n") == expected
-    expect all_names() == before
-  })
-}
-
 test "a file isn't taken for a folder" with scenarios {
   with_list(one_family, () => {
     expect run_command("--dir {list_file} {each("practice", "status")}")

@@ -1,7 +1,9 @@
 // Helpers for the tests that run the real main on a simulated machine.
+import file_details
 import io
+import system
 import tasks
-import server/scenarios { run_command, write_file }
+import server/scenarios { CommandResult, checkpoint, main_host, run_command, write_file }
 import ./main
 
 // One family has one answer, so the same input suits either order of the questions.
@@ -60,4 +62,23 @@ pub fn status_of(contents: [Str; 5], lines: List<Text>) -> List<Text> {
   ]
 
   boxes_shown + lines
+}
+
+// The runtime's own complaints aren't in a result's stderr, though a parent sees them there.
+pub fn run_without_complaint(arguments: Str) -> CommandResult {
+  start = checkpoint()
+  run = run_command(arguments, input: "1\n")
+  expect not start.was_logged("denied")
+  run
+}
+
+pub fn link(at: Str, target: Str) {
+  main_host().run_function(() => {
+    file_details.make_symlink(system.any_path(target), system.any_path(at))
+  })
+}
+
+// The name of every folder on the disk, and every file with its bytes.
+pub fn whole_disk() -> (List<Text>, Map<Text, List<u8>>) {
+  main_host().edit_disk(disk => (disk.folders.keys(), copy disk.files))
 }
