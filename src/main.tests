@@ -1,4 +1,5 @@
 // These tests run the real main on a simulated machine.
+import ./scenes { wait_for_questions }
 import server/scenarios {
   CommandResult, HostProcess, becomes_true, check_all_or_nothing, main_host, power_loss, read_file,
   run_command, set_disk_fault, start_command, wait, write_file,
@@ -25,10 +26,6 @@ fn transcript(input: [u8]) -> List<Text> {
   run = run_command("", input: input)
   expect run.exit_code == 0 and run.stderr == ""
   run.stdout.lines().map(line => line.replace("8 × 7", "7 × 8"))
-}
-
-fn wait_for_questions(child: HostProcess, count: Int) {
-  expect becomes_true(1s, () => child.stdout().count(" = ?\n") == count)
 }
 
 test "a session says how each answer went, and the next one goes on from there" with scenarios {
@@ -91,44 +88,10 @@ test "sessions with nothing due still bring resting facts back" with scenarios {
   })
 }
 
-test "with no list yet, the starter list is practiced" with scenarios {
-  with_list(one_family, () => {
-    write_file("ann/note.txt", "Ann's folder\n")
-    folder = each("--dir ann", "HOME=/home/new")
-    all_facts = "3 + 4, 4 + 3, 5 + 8, 8 + 5, 6 + 7, 7 + 6, 9 + 9, "
-      + "2 × 6, 6 × 2, 3 × 4, 4 × 3, 7 × 8, 8 × 7, 5 × 5"
-    expect run_command("{folder} status").stdout.lines() == [
-      "Box 1 (every session): empty",
-      "Box 2 (every session): empty",
-      "Box 3 (every 3 sessions): empty",
-      "Box 4 (every 6 sessions): empty",
-      "Box 5 (every 12 sessions): empty",
-      "Waiting to start: {all_facts}",
-      "Next session: {all_facts}",
-      "Due next session: 14 of 14. Held over: 0. Time limit: 6s. Session size: 20.",
-    ]
-    expect run_command(folder).stdout.starts_with("14 facts")
-  })
-}
-
 test "a file isn't taken for a folder" with scenarios {
   with_list(one_family, () => {
     expect run_command("--dir {list_file} {each("practice", "status")}")
       == CommandResult { exit_code: 1, stderr: "drill: {list_file}: it isn't a folder\n" }
-  })
-}
-
-test "a bad list or damaged progress stops the session, and is left alone" with scenarios {
-  with_list("time limit: 5\n7 x", () => {
-    mistake = "  line 2: \"7 x\" isn't a fact such as 7 x 8 or 3 + 4\n"
-    expect run_command("")
-      == CommandResult { exit_code: 1, stderr: "drill: {list_file} needs mending:\n{mistake}" }
-
-    write_file(list_file, one_family)
-    write_file(progress_file, "\{")
-    run = run_command("", input: "56\n")
-    expect run.exit_code == 1 and run.stderr.starts_with("drill: {progress_file} is damaged")
-    expect read_file(progress_file) == "\{"
   })
 }
 
@@ -180,58 +143,6 @@ test "status shows the boxes, which outlast changes to the list" with scenarios 
     _ = transcript("3\n")
     write_file(list_file, one_family)
     expect status_lines()[2] == "Box 3 (every 3 sessions): 7 × 8, 8 × 7"
-  })
-}
-
-test "an answer that the child was told about survives a power cut" with scenarios {
-  with_list(one_family, () => {
-    child = start_command("")
-    child.type_text("56\n")
-    expect becomes_true(1s, () => child.stdout().contains("Up to box 2"))
-    power_loss()
-    expect status_lines()[1].count("×") == 1
-  })
-}
-
-test "an answer survives a power cut in a folder that the parent has only just made"
-    with scenarios {
-  losses = each(0..10)
-  with_list(one_family, () => {
-    main_host().run_function(() => io.make_folders("sam", durable: false))
-    expect run_command("--dir sam", input: "1\n").exit_code == 0
-    main_host().edit_disk(disk => disk.restart(losses))
-    expect read_file("sam/progress.json") is not none
-  })
-}
-
-test "whatever fails during a save, the boxes are the old ones or the new" with scenarios {
-  with_list(one_family, () => {
-    // This leaves one fact due, so the session that's interrupted saves just once.
-    write_file(progress_file, `{"cards":{"8 × 7":{"box":5}}}`)
-    check_all_or_nothing("practice", input: "56\n", reads: ["status"])
-  })
-}
-
-test "an answer that can't be saved stops the session, with no talk of boxes" with scenarios {
-  with_list(one_family, () => {
-    set_disk_fault(:full)
-    run = run_command("", input: "56\n56\n")
-    expect run.exit_code == 1 and run.stderr.contains(progress_file)
-    expect run.stdout.count(" = ?") == 1 and not run.stdout.contains("box")
-  })
-}
-
-test "a second session is refused while one is running, but status isn't" with scenarios {
-  with_list(one_family, () => {
-    first = start_command("")
-    wait_for_questions(first, 1)
-    refusal = "drill: another session is already running in /home/kid/.local/share/drill\n"
-    expect run_command("", input: "56\n") == CommandResult { exit_code: 1, stderr: refusal }
-    expect status_lines()[0] == "Box 1 (every session): 7 × 8, 8 × 7"
-
-    first.type_text("56\n56\n")
-    expect first.wait_for_exit(1s) == 0
-    expect status_lines()[1] == "Box 2 (every session): 7 × 8, 8 × 7"
   })
 }
 

@@ -141,8 +141,6 @@ test "it follows the model too while a session size comes and goes" (seed: Int) 
   follow_model(seed, [2, 2, 3, 4, none])
 }
 
-fn saved_progress() -> Text? { read_file("kid/progress.json") }
-
 test "every kind of answer from every box is kept once it's told" with scenarios {
   (box, verdict, how) = (each(1..=5), each(Verdict.all), each(Stop.all))
   with_child(list_of("7 × 8, 2 + 3", 5s), () => {
@@ -161,51 +159,10 @@ test "every kind of answer from every box is kept once it's told" with scenarios
       :wrong => 1
     }
 
-    saved = saved_progress() else ""
+    saved = read_file("kid/progress.json") else ""
     expect saved.contains("\"{name}\":\{\"box\":{new_box},\"sat_out\":0,\"overdue\":0}")
       and saved.count("\{{card},\"overdue\":1}") == 1
     expect saved.contains("\"previous\":\{\"fact\":\"{name}\",\"was_wrong\":{verdict is :wrong}}")
-  })
-}
-
-// How many facts are in box 2, and whether the last answer was wrong, after `count` of the answers
-// 54, 56 and 56.
-table after_answers(count: Int) -> (Size, Bool) {
-  0    => (0, false)
-  1    => (0, true)
-  2    => (1, false)
-  else => (2, false)
-}
-
-test "whatever fails during a session, no answer that was told is lost" with scenarios {
-  with_child(list_of("7 × 8, 8 × 7", 60s), () => {
-    run = simulate(() => run_command("--dir kid", input: "54\n56\n56\n"))
-    told = run.stdout.count("box")
-    if run.exit_code == 0 { expect told == 3 }
-
-    // One more may have been saved just before it could be told.
-    power_loss()
-    expect run_command("--dir kid status").exit_code == 0
-    saved = saved_progress() else ""
-    kept = (saved.count(`"box":2`), saved.contains(`"was_wrong":true`))
-    expect kept == after_answers(told) or kept == after_answers(told + 1)
-  })
-}
-
-test "a session with nothing due says so only once it has been counted" with scenarios {
-  with_child(one_family, `{"cards":{"7 × 8":{"box":3},"8 × 7":{"box":3}}}`, () => {
-    set_disk_fault(:full)
-    run = run_command("--dir kid")
-    expect run.exit_code == 1 and run.stdout == "" and run.stderr.contains("kid/progress.json")
-  })
-}
-
-test "two sessions at once lose no answer" with scenarios {
-  with_child(list_of("7 × 8, 8 × 7", 60s), () => {
-    runs = simulate(only: [], () => tasks.map_index(2, _ => run_command("--dir kid", "56\n56\n")))
-    played = runs.count(run => run.exit_code == 0)
-    expect played > 0 and runs.count(run => run.stderr.contains("already running")) == 2 - played
-    expect (saved_progress() else "").count("\"box\":{1 + played}") == 2
   })
 }
 

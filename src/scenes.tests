@@ -3,7 +3,9 @@ import file_details
 import io
 import system
 import tasks
-import server/scenarios { CommandResult, checkpoint, main_host, run_command, write_file }
+import server/scenarios {
+  CommandResult, HostProcess, becomes_true, checkpoint, main_host, run_command, write_file,
+}
 import ./main
 
 // One family has one answer, so the same input suits either order of the questions.
@@ -81,4 +83,8 @@ pub fn link(at: Str, target: Str) {
 // The name of every folder on the disk, and every file with its bytes.
 pub fn whole_disk() -> (List<Text>, Map<Text, List<u8>>) {
   main_host().edit_disk(disk => (disk.folders.keys(), copy disk.files))
+}
+
+pub fn wait_for_questions(child: HostProcess, count: Int) {
+  expect becomes_true(1s, () => child.stdout().count(" = ?\n") == count)
 }

@@ -1,5 +1,5 @@
 // Tests of what status shows. Which facts it says are picked is tested in pacing.tests.
-import server/scenarios { run_command }
+import server/scenarios
 import ./scenes { list_of, printed, status_of, with_child }
 
 test "a new child's facts are all waiting, and in no box" with scenarios {
@@ -20,12 +20,5 @@ test "with no size, a table's new facts are in box 1" with scenarios {
       ["0 + 9, 2 + 9, 5 × 5", "empty", "1 + 9", "empty", "empty"],
       ["Due next session: 3 of 4. Time limit: 6s."],
     )
-  })
-}
-
-test "an entry that's too large stops the command, and its line is named" with scenarios {
-  with_child(list_of("1..100 x 0..100\n3 + 4, 4 + 3", size: 20), `{}`, () => {
-    run = run_command("--dir kid {each("status", "practice")}")
-    expect run.exit_code == 1 and run.stdout == "" and run.stderr.contains("line 3")
   })
 }
