@@ -1,13 +1,70 @@
-// These tests run the real main on a simulated machine, with a child who knows only what's printed.
+// Tests of a session as the child sees it: the questions, the verdicts, the clock and the terminal.
 import sim
-import tasks
 import server/scenarios {
-  HostProcess, becomes_true, move_clock, power_loss, read_file, run_command, set_disk_fault,
-  start_command, wait, write_file,
+  HostProcess, becomes_true, move_clock, power_loss, read_file, run_command, start_command, wait,
+  write_file,
 }
 import extra/tui
 import ./model { Model, draw_verdict }
-import ./scenes { list_of, one_family, printed, with_child }
+import ./scenes { list_of, one_family, printed, wait_for_questions, with_child }
+
+// Writes 8 × 7 as 7 × 8, since either may be asked first.
+fn as_one_fact(lines: [Text]) -> List<Text> { lines.map(line => line.replace("8 × 7", "7 × 8")) }
+
+test "a session says how each answer went, and the next one goes on from there" with scenarios {
+  with_child(one_family, () => {
+    expect as_one_fact(printed("--dir kid", "54\n56\n 056 \n")) == [
+      "2 facts to practice. Try to answer each within 5s. Type q to stop.",
+      "7 × 8 = ?",
+      "Not quite: 7 × 8 = 56. It stays in box 1.",
+      "7 × 8 = ?",
+      "Right! Up to box 2.",
+      "7 × 8 = ?",
+      "Right! Up to box 2.",
+      "2 right and fast, 0 right but slow, 1 missed. All done!",
+    ]
+    expect as_one_fact(printed("--dir kid", "56\n99999999999999999999\n"))[2..] == [
+      "Right! Up to box 3.",
+      "7 × 8 = ?",
+      "Not quite: 7 × 8 = 56. Back to box 1.",
+      "1 right and fast, 0 right but slow, 1 missed. 1 fact left for next time.",
+    ]
+  })
+}
+
+test "slips and stopping aren't answers" with scenarios {
+  with_child(one_family, () => {
+    input = concat(["5o\n-\n", [0xff], "\n", each("", "q\n56\n", "Quit\n")])
+    lines = printed("--dir kid", input)
+    expect lines.count(line => line == "Type a number, or q to stop.") == 3
+    expect lines.last()
+      == "0 right and fast, 0 right but slow, 0 missed. 2 facts left for next time."
+    expect read_file("kid/progress.json") is none
+  })
+}
+
+test "sessions with nothing due still bring resting facts back" with scenarios {
+  with_child(one_family, () => {
+    var asked_in = List<Int>()
+    for session in 1..=12 {
+      is_empty = printed("--dir kid", "56\n56\n") == ["Nothing is due this session. Well done!"]
+      if not is_empty { asked_in.push(session) }
+    }
+
+    expect asked_in == [1, 2, 5, 11]
+  })
+}
+
+test "a run never opens with the miss that ended the last one" with scenarios {
+  with_child(one_family, () => {
+    var missed = ""
+    for _ in 0..20 {
+      question = printed("--dir kid", "1\n")[1]
+      expect question.ends_with(" = ?") and question != missed
+      missed = question
+    }
+  })
+}
 
 // Only the two facts of a family share an answer, so one that's judged against another is wrong.
 const pool: List<Text> = ["2 × 3", "3 × 2", "2 + 3", "3 + 2", "7 × 8", "8 × 7", "5 × 5", "9 + 0"]
@@ -18,6 +75,7 @@ fn right_answer(name: Str) -> Int {
   if sign == "+" { a + b } else { a * b }
 }
 
+// A child who knows only what's printed.
 type Child { process: HostProcess, lines_read: Size = 0 }
 
 fn Child.start() -> Child { Child { process: start_command("--dir kid") } }
@@ -197,6 +255,23 @@ test "the right digits among other marks are no answer" with scenarios {
   })
 }
 
+test "each question has its own clock, which a slip doesn't restart" with scenarios {
+  with_child(one_family, () => {
+    child = start_command("--dir kid")
+    wait_for_questions(child, 1)
+    wait(3s)
+    child.type_text("\n")
+    wait(3s)
+    child.type_text("56\n")
+    wait_for_questions(child, 3)
+    wait(4s)
+    child.type_text("56\n")
+    expect child.wait_for_exit(1s) == 0
+    expect child.stdout().lines().filter(line => line.starts_with("Right"))
+      == ["Right, but a little slow. It stays in box 1.", "Right! Up to box 2."]
+  })
+}
+
 test "the parent's time limit holds to the millisecond" with scenarios {
   sim.set_max_delay(0ms)  // Otherwise each simulated read or write takes 2 ms.
   (took, expected) =
@@ -269,6 +344,36 @@ test "setting the date back buys no time" with scenarios {
     move_clock(-1h)
     expect child.answer("7 × 8", :slow, 5s) == expected_feedback("7 × 8", :slow, 1)
     child.stop(:quit)
+  })
+}
+
+fn wait_for_screen(child: HostProcess, text: Str) {
+  expect becomes_true(1s, () => child.terminal_output().contains(text))
+}
+
+test "at a terminal an answer can be corrected, and Ctrl-C or Ctrl-D stops" with scenarios {
+  with_child(one_family, () => {
+    child = start_command("--dir kid", has_terminal: true)
+    wait_for_screen(child, "×")
+    child.type_text("57\u{7f}6\r")
+    wait_for_screen(child, "Right! Up to box 2.")
+    wait(1s)
+    child.type_text(each("\u{3}", "\u{4}"))
+    expect child.wait_for_exit(1s) == 0
+    wait_for_screen(child, "1 right and fast, 0 right but slow, 0 missed. 1 fact left")
+  })
+}
+
+test "at a terminal the clock runs until Enter" with scenarios {
+  with_child(one_family, () => {
+    child = start_command("--dir kid", has_terminal: true)
+    wait_for_screen(child, "×")
+    child.type_text("56")
+    wait(6s)
+    child.type_text("\r")
+    wait_for_screen(child, "Right, but a little slow. It stays in box 1.")
+    child.type_text("q\r")
+    expect child.wait_for_exit(1s) == 0
   })
 }
 

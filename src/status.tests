@@ -1,6 +1,6 @@
 // Tests of what status shows. Which facts it says are picked is tested in pacing.tests.
-import server/scenarios
-import ./scenes { list_of, printed, status_of, with_child }
+import server/scenarios { write_file }
+import ./scenes { list_of, one_family, printed, status_of, with_child }
 
 test "a new child's facts are all waiting, and in no box" with scenarios {
   list = list_of("7 x 2..4, 2..3 + 5 .. 6\n7 x 3\nSession Size: 4 facts  # for now")
@@ -20,5 +20,20 @@ test "with no size, a table's new facts are in box 1" with scenarios {
       ["0 + 9, 2 + 9, 5 × 5", "empty", "1 + 9", "empty", "empty"],
       ["Due next session: 3 of 4. Time limit: 6s."],
     )
+  })
+}
+
+test "status shows the boxes, which outlast changes to the list" with scenarios {
+  with_child(one_family, () => {
+    for _ in 0..2 { _ = printed("--dir kid", "56\n56\n") }
+    write_file("kid/facts.txt", "time limit: 2.5\n1 + 2, 8*7")
+    expect printed("--dir kid status") == status_of(
+      ["1 + 2", "empty", "8 × 7", "empty", "empty"],
+      ["Due next session: 1 of 2. Time limit: 2.5s."],
+    )
+
+    _ = printed("--dir kid", "3\n")
+    write_file("kid/facts.txt", one_family)
+    expect printed("--dir kid status")[2] == "Box 3 (every 3 sessions): 7 × 8, 8 × 7"
   })
 }
