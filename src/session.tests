@@ -57,31 +57,43 @@ test "if only the last miss is due, the unrelated fact that's due soonest goes f
   expect session.question() is none
 }
 
+// The program's progress, and the model that it has to agree with.
+type Comparison { progress: Progress = Progress.new(), expected: Model = Model.new() }
+
+// Plays one session in both, with random verdicts.
+fn Comparison.play_session(edit self, edit rng: random.Rng, listed: [Fact], size: SessionSize?) {
+  var session = begin(@progress, listed, size)
+  @expected.begin_session(listed.map(one => "{one}"), size)
+
+  // Now and then the child stops early.
+  while session.question() is some(asked) and not rng.chance(0.05) {
+    @expected.check_question("{asked}")
+    verdict = draw_verdict(edit rng)
+    _ = session.answer(asked, answer_for(asked, verdict))
+    @expected.answer("{asked}", verdict)
+    expect Set.of(session.due.map(one => "{one}")) == @expected.due
+  }
+
+  if session.question() is none { expect @expected.is_finished() }
+  @progress = session.progress
+}
+
+fn Comparison.check_boxes(self, checked: [Fact]) {
+  for one in checked { expect @progress.card(one).box == @expected.box("{one}") }
+}
+
 test "many sessions follow a model of the spec" (seed: Int) {
-  var rng = random.new(seed), progress = Progress.new(), expected = Model.new()
+  var rng = random.new(seed), comparison = Comparison {}
   var listed = rng.sample(facts_of("1x2 2x1 1+2 2+1 7x8 8x7 5x5 9+9"), rng.between(2, 8))
   for _ in 0..30 {
     rng.shuffle(edit listed)
-    var session = begin(progress, listed)
-    expected.begin_session(listed.map(one => "{one}"))
-
-    // Now and then the child stops early.
-    while session.question() is some(asked) and not rng.chance(0.05) {
-      expected.check_question("{asked}")
-      verdict = draw_verdict(edit rng)
-      _ = session.answer(asked, answer_for(asked, verdict))
-      expected.answer("{asked}", verdict)
-    }
-
-    if session.question() is none { expect expected.is_finished() }
-
-    progress = session.progress
-    for one in listed { expect progress.card(one).box == expected.box("{one}") }
+    comparison.play_session(edit rng, listed, none)
+    comparison.check_boxes(listed)
   }
 }
 
 test "sessions follow the model while the list and the size change" (seed: Int) {
-  var rng = random.new(seed), progress = Progress.new(), expected = Model.new()
+  var rng = random.new(seed), comparison = Comparison {}
   var listed = List<Fact>(), size: SessionSize? = none
   pool = fact_list.parse("time limit: 5\n1..4 x 1..4, 1..2 + 1..2").facts.keys()
   for run in 0..60 {
@@ -91,20 +103,8 @@ test "sessions follow the model while the list and the size change" (seed: Int) 
       size = SessionSize.of(rng.between(1, 6))  // 1 gives none.
     }
 
-    var session = begin(progress, listed, size)
-    expected.begin_session(listed.map(one => "{one}"), size)
-    while session.question() is some(asked) and not rng.chance(0.05) {
-      expected.check_question("{asked}")
-      verdict = draw_verdict(edit rng)
-      _ = session.answer(asked, answer_for(asked, verdict))
-      expected.answer("{asked}", verdict)
-      expect Set.of(session.due.map(one => "{one}")) == expected.due
-    }
-
-    if session.question() is none { expect expected.is_finished() }
-
-    progress = session.progress
-    for one in pool { expect progress.card(one).box == expected.box("{one}") }
+    comparison.play_session(edit rng, listed, size)
+    comparison.check_boxes(pool)
   }
 }
 
