@@ -4,7 +4,7 @@ import server/scenarios {
   CommandResult, HostProcess, becomes_true, main_host, power_loss, read_file, remove_file,
   run_command, set_disk_fault, start_command, wait, write_file,
 }
-import ./scenes { one_family, printed, with_child }
+import ./scenes { link, one_family, printed, switch_link, with_child }
 
 const old_list = one_family
 
@@ -194,6 +194,22 @@ test "an edit during a session loses neither the edit nor an answer" with scenar
     expect child.wait_for_exit(1s) == 0
     expect printed("--dir kid status")[..2]
       == ["Box 1 (every session): 2 + 3", "Box 2 (every session): 7 × 8, 8 × 7"]
+  })
+}
+
+test "if the folder's link is switched during an edit, the text stays in the first folder"
+    with scenarios {
+  with_child(old_list, () => {
+    write_file("ann/facts.txt", old_list)
+    link("today", "kid")
+    parent = start_command("ADD=2+3 --dir today edit")
+    wait(500ms)
+    switch_link("today", "ann")
+    expect parent.wait_for_exit(2s) == 1
+    name = parent.stderr().trim_prefix("drill: today/").trim_suffix(": no such file or folder\n")
+    expect name.starts_with("tmp-") and name.ends_with("-draft.txt")
+    expect read_file("kid/{name}") == old_list + "2+3"
+    expect read_file("kid/facts.txt") == old_list and read_file("ann/facts.txt") == old_list
   })
 }
 

@@ -33,3 +33,29 @@ test "an entry that's too large stops the command, and its line is named" with s
     expect run.exit_code == 1 and run.stdout == "" and run.stderr.contains("line 3")
   })
 }
+
+test "the parent is told of every mistake at once, in the order of the lines" with scenarios {
+  list =
+    "time limit: soon\nsession size: 1\n7 x 8, 9 - 2\ntime limit: 0\nsession size: 5\n3..2 x 5\n"
+  with_child(list, () => {
+    run = run_command("--dir kid status")
+    expect run.exit_code == 1 and run.stdout == ""
+    expect run.stderr.lines() == [
+      "drill: kid/facts.txt needs mending:",
+      "  line 1: the time limit has to be a number of seconds above 0, such as 2.5",
+      "  line 2: the session size has to be a whole number from 2 to 1000",
+      "  line 3: \"9 - 2\" isn't a fact such as 7 x 8 or 3 + 4",
+      "  line 4: the time limit is given twice",
+      "  line 5: the session size is given twice",
+      "  line 6: \"3..2 x 5\" has a range that runs downward",
+    ]
+  })
+}
+
+test "one fact in two spellings is too few to practice" with scenarios {
+  with_child(list_of("7 x 8, 7..7 * 8"), () => {
+    run = run_command("--dir kid", input: "56\n")
+    expect run.exit_code == 1 and run.stdout == ""
+    expect run.stderr.contains("two facts or more are needed")
+  })
+}

@@ -55,6 +55,53 @@ test "sessions with nothing due still bring resting facts back" with scenarios {
   })
 }
 
+test "a fact comes back from its rest, is missed, and then follows another" with scenarios {
+  progress = """
+    \{"cards": \{"7 × 8": \{"box": 3, "sat_out": 1}, "3 + 4": \{"box": 5, "sat_out": 0}},
+    "previous": \{"fact": "3 + 4", "was_wrong": false}}
+    """
+  with_child(list_of("7 x 8, 3 + 4"), progress, () => {
+    expect printed("--dir kid", "56\n") == ["Nothing is due this session. Well done!"]
+    expect printed("--dir kid", "fifty-six\n\n-56\n") == [
+      "1 fact to practice. Try to answer each within 6s. Type q to stop.",
+      "7 × 8 = ?",
+      "Type a number, or q to stop.",
+      "7 × 8 = ?",
+      "Type a number, or q to stop.",
+      "7 × 8 = ?",
+      "Not quite: 7 × 8 = 56. Back to box 1.",
+      "0 right and fast, 0 right but slow, 1 missed. 1 fact left for next time.",
+    ]
+    expect printed("--dir kid", "7\n 056 \n") == [
+      "2 facts to practice. Try to answer each within 6s. Type q to stop.",
+      "3 + 4 = ?",
+      "Right! It stays in box 5.",
+      "7 × 8 = ?",
+      "Right! Up to box 2.",
+      "2 right and fast, 0 right but slow, 0 missed. All done!",
+    ]
+  })
+}
+
+test "the retry of a miss moves the fact like any other answer" with scenarios {
+  progress = """
+    \{"cards": \{"7 × 8": \{"box": 2, "sat_out": 0}, "3 + 4": \{"box": 2, "sat_out": 0}},
+    "previous": \{"fact": "3 + 4", "was_wrong": false}}
+    """
+  with_child(list_of("7 x 8, 3 + 4"), progress, () => {
+    expect printed("--dir kid", "54\n7\n56\n") == [
+      "2 facts to practice. Try to answer each within 6s. Type q to stop.",
+      "7 × 8 = ?",
+      "Not quite: 7 × 8 = 56. Back to box 1.",
+      "3 + 4 = ?",
+      "Right! Up to box 3.",
+      "7 × 8 = ?",
+      "Right! Up to box 2.",
+      "2 right and fast, 0 right but slow, 1 missed. All done!",
+    ]
+  })
+}
+
 test "a run never opens with the miss that ended the last one" with scenarios {
   with_child(one_family, () => {
     var missed = ""

@@ -7,16 +7,20 @@ import server/scenarios {
   run_command, set_disk_fault, start_command, wait, write_file,
 }
 import ./scenes {
-  link, list_of, one_family, printed, usual_folder, wait_for_questions, whole_disk, with_child,
+  link, list_of, one_family, printed, switch_link, usual_folder, wait_for_questions, whole_disk,
+  with_child,
 }
 
 const usual_progress = "{usual_folder}/progress.json"
 
 test "damaged progress stops the session, and is left alone" with scenarios {
-  with_child(one_family, "\{", folder: usual_folder, () => {
+  // Only the list may have a range, even of one number.
+  damaged = each("\{", `{"cards": {"7..7 × 8": {"box": 3, "sat_out": 0}}}`)
+  with_child(one_family, damaged, folder: usual_folder, () => {
     run = run_command("", input: "56\n")
-    expect run.exit_code == 1 and run.stderr.starts_with("drill: {usual_progress} is damaged")
-    expect read_file(usual_progress) == "\{"
+    expect run.exit_code == 1 and run.stdout == ""
+    expect run.stderr.starts_with("drill: {usual_progress} is damaged, so mend it or remove it")
+    expect read_file(usual_progress) == damaged
   })
 }
 
@@ -104,6 +108,22 @@ test "a second session is refused while one is running, but status isn't" with s
   })
 }
 
+test "another session is reported first, then a bad list, and then damaged progress"
+    with scenarios {
+  with_child(one_family, () => {
+    first = start_command("--dir kid")
+    wait_for_questions(first, 1)
+    write_file("kid/facts.txt", "oops")
+    write_file("kid/progress.json", "oops")
+    expect run_command("--dir kid").stderr.starts_with("drill: another session")
+
+    first.close_input()
+    expect first.wait_for_exit(1s) == 0
+    expect run_command("--dir kid {each("practice", "status")}").stderr
+      .starts_with("drill: kid/facts.txt needs mending")
+  })
+}
+
 test "two sessions at once lose no answer" with scenarios {
   with_child(list_of("7 × 8, 8 × 7", 60s), () => {
     runs = simulate(only: [], () => tasks.map_index(2, _ => run_command("--dir kid", "56\n56\n")))
@@ -117,11 +137,6 @@ const progress_changed =
   "drill: the progress in today changed during this session, so that answer wasn't saved\n"
 
 const anns_progress = `{"cards": {"7 × 8": {"box": 3}, "8 × 7": {"box": 3}}}`
-
-fn switch_link(at: Str, target: Str) {
-  main_host().run_function(() => io.remove(system.any_path(at)))
-  link(at, target)
-}
 
 test "switching the folder's link during a session leaves the other child's boxes alone"
     with scenarios {

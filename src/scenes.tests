@@ -88,3 +88,8 @@ pub fn whole_disk() -> (List<Text>, Map<Text, List<u8>>) {
 pub fn wait_for_questions(child: HostProcess, count: Int) {
   expect becomes_true(1s, () => child.stdout().count(" = ?\n") == count)
 }
+
+pub fn switch_link(at: Str, target: Str) {
+  main_host().run_function(() => io.remove(system.any_path(at)))
+  link(at, target)
+}

@@ -37,3 +37,13 @@ test "status shows the boxes, which outlast changes to the list" with scenarios 
     expect printed("--dir kid status")[2] == "Box 3 (every 3 sessions): 7 × 8, 8 × 7"
   })
 }
+
+test "each fact is shown once and in one spelling, however it was typed" with scenarios {
+  list = "\u{feff}# Sam\r\n7X8, 7*8, 8 × 7,, 03+4 # 9 x 9\r\nTime Limit : 2.5s\r\n"
+  with_child(list, `{"cards": {"7x8": {"box": 3, "sat_out": 0}}}`, () => {
+    expect printed("--dir kid status") == status_of(
+      ["8 × 7, 3 + 4", "empty", "7 × 8", "empty", "empty"],
+      ["Due next session: 2 of 3. Time limit: 2.5s."],
+    )
+  })
+}
