@@ -4,7 +4,7 @@ import shlex
 import system
 import unicode
 import unix { FileControl, FileInfo }
-import ./links { last_name, names_in }
+import ./path_names { last_name, names_in }
 
 // Returns why an edit in this folder would fail, as far as that shows without making anything.
 pub fn edit_obstacle(folder: Path) -> Text? {
@@ -40,8 +40,17 @@ fn why_forbidden(reason: system.FsError) -> Text? {
   if reason is :denied | :read_only { "you may not make a folder there" } else { none }
 }
 
+// Says how to start a new child in this missing folder, or else why that can't be done.
+pub fn new_child_advice(folder: Path) -> Text {
+  if edit_obstacle(folder) is some(obstacle) {
+    "A new child can't be started there, since {obstacle}"
+  } else {
+    "To start a new child there, run: {edit_command(folder)}"
+  }
+}
+
 // Returns the line that edits this folder's list, for pasting into a POSIX shell.
-pub fn edit_command(folder: Path) -> Text {
+fn edit_command(folder: Path) -> Text {
   name = folder.display()
 
   // As an argument of its own, a name that begins with a dash would be taken for an option.

@@ -39,12 +39,7 @@ pub fn open_to_edit(folder: Path) -> Home {
 // A missing folder is more likely a slip of the parent's than a new child.
 pub fn open_existing(folder: Path) -> Home {
   found = io.stat(folder) else {
-    advice = if folder_names.edit_obstacle(folder) is some(obstacle) {
-      "A new child can't be started there, since {obstacle}"
-    } else {
-      "To start a new child there, run: {folder_names.edit_command(folder)}"
-    }
-
+    advice = folder_names.new_child_advice(folder)
     fail Problem { message: "there's no folder {folder}. {advice}" }
   }
 

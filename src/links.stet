@@ -3,6 +3,7 @@
 import file_details
 import io
 import system
+import ./path_names { last_name, names_in }
 
 // The system gives up after this many, and reports a loop.
 const max_links = 40
@@ -74,11 +75,5 @@ fn is_denied(path: Path) -> Bool {
   _ = io.stat(path) catch io.Error { reason: :denied, .. } { return true }
   false
 }
-
-pub fn names_in(path: Str) -> List<Text> {
-  path.split('/').filter(name => name != "" and name != ".").map(name => "{name}")
-}
-
-pub fn last_name(path: Path) -> Text { names_in(path.display()).last() else "" }
 
 fn is_at_or_below(names: [Text], top: [Text]) -> Bool { names.first_items(top.size) == top }
