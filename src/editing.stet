@@ -5,8 +5,10 @@ import screen_io
 import terminal
 import user
 import extra/prompt
+import ./drafts { Draft }
 import ./fact_list { Mistakes }
-import ./home { Home, Problem, remove_draft }
+import ./home { Home, Problem }
+import ./list_file
 
 // What has become of an edit whose save failed.
 table Fate | verdict: Str                                        | joiner: Str {
@@ -17,7 +19,7 @@ table Fate | verdict: Str                                        | joiner: Str {
 
 // Whether the text has been saved, as the list or as a draft.
 spec fn is_kept(typed: Str) -> Bool {
-  Home.save_list(text: typed) returned _ or Home.save_draft(text: typed) returned _
+  list_file.save(text: typed) returned _ or drafts.save(text: typed) returned _
 }
 
 spec fn is_all_kept() -> Bool {
@@ -40,7 +42,7 @@ pub fn run(home: Home) {
     if line.starts_with("Saved") {
       last open_editor returned typed
         and not first_text returned typed
-        and Home.save_list(text: typed) returned _
+        and list_file.save(text: typed) returned _
     }
   }
 
@@ -53,23 +55,22 @@ pub fn run(home: Home) {
   }
 
   // Only their own text is saved, and no draft goes until it has been.
-  claim before Home.save_list(_, _, saved) { last open_editor returned typed and typed == saved }
-  claim before remove_draft(removed, expected) {
-    Home.save_list returned _
-      and any Home.save_draft(_, kept) returned path { path == removed and kept == expected }
+  claim before list_file.save(_, _, saved) { last open_editor returned typed and typed == saved }
+  claim before drafts.remove(removed) {
+    list_file.save returned _ and any drafts.save(_, _) returned draft { draft == removed }
   }
 
-  original = home.snapshot_list()
+  original = list_file.snapshot(home)
   given = first_text(original)
   var text = given
 
   // The editor's own file is gone once it exits, so each refused edit is kept until one is saved.
-  var drafts = List<(Path, Text)>()
+  var kept = List<Draft>()
   loop {
     text = open_editor(home, text)
 
     // The text is saved even if a signal has canceled the edit, here and in keep_draft.
-    list = as_cleanup(() => home.save_list(original, text)) catch e {
+    list = as_cleanup(() => list_file.save(home, original, text)) catch e {
       reason = match e {
         Mistakes(mistakes) => "the list needs mending:\n{mistakes}"
         io.Error { reason: :changed, .. } => "the list was changed while you were editing it"
@@ -80,11 +81,11 @@ pub fn run(home: Home) {
       fate = if e is io.Error(error) { fate_after(error, home, text) } else { :unused }
       draft = keep_draft(home, text, reason, fate)
       io.print_error("drill: {reason}")
-      if e is not Mistakes(_) or not wants_to_try_again(draft) {
-        fail Problem { message: "{fate.verdict}, {fate.joiner} kept in {draft}" }
+      if e is not Mistakes(_) or not wants_to_try_again(draft.path) {
+        fail Problem { message: "{fate.verdict}, {fate.joiner} kept in {draft.path}" }
       }
 
-      drafts.push((draft, text))
+      kept.push(draft)
       continue
     }
 
@@ -93,14 +94,14 @@ pub fn run(home: Home) {
       Console.print("Nothing was changed.")
       Console.print(
         "If your editor is still open, what you type there won't be used. "
-          + "Choose one that waits, such as \"code --wait\", or edit {home.list_path()} directly."
+          + "Choose one that waits, such as \"code --wait\", or edit {list_file.path_in(home)} directly."
       )
     } else {
       pace = if list.session_size is some(size) { " and a session size of {size}" } else { "" }
       Console.print("Saved {list.facts.size} facts, with a time limit of {list.time_limit}{pace}.")
     }
 
-    for (draft, kept) in drafts { as_cleanup(() => remove_draft(draft, kept)) }
+    for draft in kept { as_cleanup(() => drafts.remove(draft)) }
     return
   }
 }
@@ -126,7 +127,7 @@ fn open_editor(home: Home, text: Str) -> Text {
 
 // A save can fail after it has replaced the list, so the list itself is asked.
 fn fate_after(error: io.Error, home: Home, text: Str) -> Fate {
-  list = as_cleanup(() => home.snapshot_list()) catch _ {
+  list = as_cleanup(() => list_file.snapshot(home)) catch _ {
     // Any other failure came before the list was replaced.
     return if error.reason is :other { :unknown } else { :unused }
   }
@@ -136,8 +137,8 @@ fn fate_after(error: io.Error, home: Home, text: Str) -> Fate {
 
 // Even if there's no draft, the parent is told why the save failed, and if the list may have
 // changed.
-fn keep_draft(home: Home, text: Str, reason: Str, fate: Fate) -> Path {
-  as_cleanup(() => home.save_draft(text)) catch e {
+fn keep_draft(home: Home, text: Str, reason: Str, fate: Fate) -> Draft {
+  as_cleanup(() => drafts.save(home, text)) catch e {
     warning = if fate is :unused { "" } else { "\ndrill: {fate.verdict}" }
     trouble = "{reason}{warning}\ndrill: a draft couldn't be kept ({e.unquoted()})"
     fail Problem { message: "{trouble}, so here is your edit:\n{text}" }

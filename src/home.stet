@@ -5,7 +5,6 @@ import io
 import json
 import settings
 import system
-import ./fact_list { FactList }
 import ./folder_names
 import ./links
 import ./progress { Progress }
@@ -50,84 +49,16 @@ pub fn open_existing(folder: Path) -> Home {
   Home { folder }
 }
 
-pub fn Home.list_path(self) -> Path { "{@folder}/facts.txt" }
-
 fn Home.progress_path(self) -> Path { "{@folder}/progress.json" }
 
-fn Home.refuse_link_out(self, path: Path) {
+// A file in the folder is only read or saved after this check.
+pub fn Home.refuse_link_out(self, path: Path) {
   claim never uses files except [files.read]
 
   if links.leads_out(@folder, path) {
     advice = "Put a copy of the file there instead."
     fail Problem { message: "{path} is a link that leads out of its folder. {advice}" }
   }
-}
-
-// Returns the parent's list, or the starter list if there's none yet.
-pub fn Home.load_list(self) -> FactList {
-  claim before io.read_text(path, _) { path == @list_path() }
-  claim before fact_list.parse(source) {
-    io.read_text returned source or io.read_text failed io.Error { reason: :missing, .. }
-  }
-
-  claim if succeeds {
-    last fact_list.parse returned parsed and identical(parsed, result)
-  }
-
-  @refuse_link_out(@list_path())
-  text = io.read_text(@list_path()) catch io.Error { reason: :missing, .. } { fact_list.starter }
-  fact_list.parse(text) catch mistakes {
-    fail Problem { message: "{@list_path()} needs mending:\n{mistakes}" }
-  }
-}
-
-pub fn Home.snapshot_list(self) -> Snapshot {
-  @refuse_link_out(@list_path())
-  file_changes.snapshot(@list_path())
-}
-
-// Replaces the list, unless the text has mistakes or someone has changed the list since it was
-// read.
-pub fn Home.save_list(self, original: Snapshot, text: Str) -> FactList {
-  claim never uses files except [Home.refuse_link_out, Snapshot.replace_if_unchanged]
-  claim before Snapshot.replace_if_unchanged(_, path, _, _) { path == @list_path() }
-  claim before Snapshot.replace_if_unchanged(_, _, data, _) {
-    fact_list.parse(text) returned _ and data == text.bytes
-  }
-
-  claim if succeeds { Snapshot.replace_if_unchanged(original) returned _ }
-
-  list = fact_list.parse(text)
-  @refuse_link_out(@list_path())
-  original.replace_if_unchanged(@list_path(), text)
-  list
-}
-
-// Saves the text under a name that no earlier draft has, and returns that.
-pub fn Home.save_draft(self, text: Str) -> Path {
-  claim never uses files except [io.save_new]
-  claim if succeeds {
-    any io.save_new(saved_at, data, _) returned _ { saved_at == result and data == text.bytes }
-  }
-
-  var number = 0
-  loop {
-    number += 1
-    path: Path = "{@folder}/draft-{number}.txt"
-    io.save_new(path, text) catch io.Error { reason: :exists, .. } { continue }
-    return path
-  }
-}
-
-// Removes a draft, unless it's gone or no longer holds the text that was saved in it.
-pub fn remove_draft(path: Path, text: Str) {
-  claim never uses files except [Snapshot.remove_if_unchanged]
-  claim before Snapshot.remove_if_unchanged(expected, removed) {
-    removed == path and expected.bytes is some(bytes) and bytes == text.bytes
-  }
-
-  saved = Snapshot { bytes: copy text.bytes }
-  saved.remove_if_unchanged(path) catch io.Error { reason: :changed, .. } {}
 }
 
 // The file of progress as a session last read or saved it, which is all that it may replace.

@@ -9,8 +9,10 @@ import sockets
 import system
 import unix
 import user
+import ./drafts
 import ./editing
 import ./home { Home, Problem }
+import ./list_file
 import ./practice
 import ./status
 
@@ -22,9 +24,9 @@ claim never uses files except [
   unix.FileControl.check_write_access_in,
   Home.lock_progress,
   Home.save_progress,
-  Home.save_list,
-  Home.save_draft,
-  home.remove_draft,
+  list_file.save,
+  drafts.save,
+  drafts.remove,
   user.any_editor,
 ]
 
@@ -32,8 +34,8 @@ claim never uses io.make_folders except [run]
 
 // So only practice changes the boxes, and only an edit changes the list.
 claim never uses Home.save_progress except [practice.run]
-claim never uses Home.save_list except [editing.run]
-claim never uses home.remove_draft except [editing.run]
+claim never uses list_file.save except [editing.run]
+claim never uses drafts.remove except [editing.run]
 
 // Drills addition and multiplication facts in five Leitner boxes.
 data Options {
@@ -71,7 +73,7 @@ fn run(options: Options) {
   match command {
     :practice => practice.run(folder)
     :edit_list => run_edit(folder)
-    :status => Console.print(status.report(folder.load_list(), folder.load_progress().0))
+    :status => Console.print(status.report(list_file.load(folder), folder.load_progress().0))
   }
 }
 

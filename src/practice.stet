@@ -9,6 +9,7 @@ import extra/prompt
 import ./boxes { Answer, BoxNumber, Verdict }
 import ./facts { Fact }
 import ./home { Home }
+import ./list_file
 import ./pacing
 import ./session { Session }
 
@@ -19,14 +20,14 @@ pub fn run(home: Home) {
   }
 
   claim before Session.new(_, _, facts_to_ask, limit) {
-    last Home.load_list returned loaded
+    last list_file.load returned loaded
       and limit == loaded.time_limit
       and every one: Fact { facts_to_ask.has(one) == loaded.facts.has(one) }
   }
 
   // What's due is what was picked from that list and those boxes, in some order.
   claim before Session.new(boxes_so_far, due, _, _) {
-    last Home.load_list returned loaded and is_permutation(due, pacing.picks(loaded, boxes_so_far))
+    last list_file.load returned loaded and is_permutation(due, pacing.picks(loaded, boxes_so_far))
   }
 
   // It only ends when the questions run out or the child stops.
@@ -81,7 +82,7 @@ pub fn run(home: Home) {
   }
 
   lock = home.lock_progress()
-  list = home.load_list()
+  list = list_file.load(home)
   var (progress, seen) = home.load_progress()
   var picked = pacing.picks(list, progress), rng = random.new(Random.bytes(8).load_le64(0))
   rng.shuffle(edit picked)
