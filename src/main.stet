@@ -14,6 +14,7 @@ import ./editing
 import ./home { Home, Problem }
 import ./list_file
 import ./practice
+import ./progress_file { Hold }
 import ./status
 
 // These are the only ways in which any command changes a file, and each has its own claims.
@@ -22,8 +23,8 @@ claim never uses files except [
   io.make_folders,
   io.sync_parent,
   unix.FileControl.check_write_access_in,
-  Home.lock_progress,
-  Home.save_progress,
+  Hold.new,
+  Hold.save,
   list_file.save,
   drafts.save,
   drafts.remove,
@@ -33,7 +34,7 @@ claim never uses files except [
 claim never uses io.make_folders except [run]
 
 // So only practice changes the boxes, and only an edit changes the list.
-claim never uses Home.save_progress except [practice.run]
+claim never uses Hold.save except [practice.run]
 claim never uses list_file.save except [editing.run]
 claim never uses drafts.remove except [editing.run]
 
@@ -73,7 +74,7 @@ fn run(options: Options) {
   match command {
     :practice => practice.run(folder)
     :edit_list => run_edit(folder)
-    :status => Console.print(status.report(list_file.load(folder), folder.load_progress().0))
+    :status => Console.print(status.report(list_file.load(folder), progress_file.load(folder)))
   }
 }
 

@@ -11,12 +11,13 @@ import ./facts { Fact }
 import ./home { Home }
 import ./list_file
 import ./pacing
+import ./progress_file { Hold }
 import ./session { Session }
 
 pub fn run(home: Home) {
   // The session has the saved boxes, all of the parent's facts, and the parent's time limit.
   claim before Session.new(boxes_so_far, _, _, _) {
-    last Home.load_progress returned loaded and identical(loaded.0, boxes_so_far)
+    last Hold.load returned loaded and identical(loaded, boxes_so_far)
   }
 
   claim before Session.new(_, _, facts_to_ask, limit) {
@@ -51,7 +52,7 @@ pub fn run(home: Home) {
   // Nothing is printed after an answer until the boxes that it left have been saved.
   claim before Console.print(_) {
     after Session.answer(answered, _, _) returned _ {
-      any Home.save_progress(_, saved, _, _) returned _ { identical(saved, answered.progress) }
+      any Hold.save(_, saved) returned _ { identical(saved, answered.progress) }
     }
   }
 
@@ -65,7 +66,7 @@ pub fn run(home: Home) {
     }
   }
 
-  claim before Home.save_progress(_, saved, _, _) {
+  claim before Hold.save(_, saved) {
     if Session.answer called {
       last Session.answer(answered, _, _) returned _ and identical(saved, answered.progress)
     } else {
@@ -74,16 +75,17 @@ pub fn run(home: Home) {
   }
 
   // The progress is read just once, so a save can't take a later change for the session's own.
-  claim Home.load_progress.calls.size <= 1
+  claim Hold.new.calls.size <= 1 and Hold.load.calls.size <= 1
+  claim progress_file.load never called
 
   // A session with nothing due still counts, so that resting facts come back.
   claim after Session.new(_, _, _, _) returned begun {
-    if succeeds and begun.due.is_empty() { Home.save_progress returned _ }
+    if succeeds and begun.due.is_empty() { Hold.save returned _ }
   }
 
-  lock = home.lock_progress()
+  var hold = Hold.new(home)
   list = list_file.load(home)
-  var (progress, seen) = home.load_progress()
+  progress = hold.load()
   var picked = pacing.picks(list, progress), rng = random.new(Random.bytes(8).load_le64(0))
   rng.shuffle(edit picked)
 
@@ -94,7 +96,7 @@ pub fn run(home: Home) {
   var session = Session.new(progress, picked, listed, list.time_limit)
   if session.due.is_empty() {
     // This counts as a session, or the resting facts would never come back.
-    home.save_progress(session.progress, lock, edit seen)
+    hold.save(session.progress)
     Console.print("Nothing is due this session. Well done!")
     return
   }
@@ -116,7 +118,7 @@ pub fn run(home: Home) {
     verdict = session.answer(fact, answer)
 
     // This comes first, so that the child is never told of a move that's then lost.
-    home.save_progress(session.progress, lock, edit seen)
+    hold.save(session.progress)
     Console.print(feedback(fact, verdict, box_before, session.progress.card(fact).box))
     verdicts.push(verdict)
   }
