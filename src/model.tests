@@ -6,7 +6,7 @@ import ./boxes { Verdict }
 pub type Model {
   session: Int = 0,
   boxes: Map<Text, Int> = Map(),
-  due_in: Map<Text, Int> = Map(),
+  rest_over_in: Map<Text, Int> = Map(),
   first_answers_in: Set<Int> = Set(),  // the sessions that had some fact's first answer
   last: Text = "",
   last_was_wrong: Bool = false,
@@ -21,7 +21,7 @@ pub fn Model.box(self, name: Str) -> Int { @boxes.get(name) else 1 }
 pub fn Model.is_waiting(self, name: Str) -> Bool { not @boxes.has(name) }
 
 // It's below 0 while the fact rests.
-fn Model.overdue(self, name: Str) -> Int { @session - (@due_in.get(name) else 0) }
+fn Model.overdue(self, name: Str) -> Int { @session - (@rest_over_in.get(name) else 0) }
 
 // The facts in boxes 3 to 5 whose rest is over, and which aren't picked.
 pub fn Model.held_over(self, listed: [Text]) -> List<Text> {
@@ -37,20 +37,20 @@ fn Model.start(edit self, name: Str, waiting: [Text], places: Int) {
 }
 
 // Whether two sessions came before this one, and neither had any fact's first answer.
-fn Model.lacks_new_work(self) -> Bool {
+fn Model.is_stalled(self) -> Bool {
   @session > 2
     and not @first_answers_in.has(@session - 1)
     and not @first_answers_in.has(@session - 2)
 }
 
-// The ticket's four steps, a fact at a time.
+// The four steps of pacing that README.md gives, a fact at a time.
 fn Model.pick(edit self, listed: [Text], size: Int) {
   var waiting = listed.filter(name => @is_waiting(name))
   waiting.sort_by(name => not @boxes.any((answered, _) => is_turnaround(answered, name)))
   @due = Set.of(listed.filter(name => not @is_waiting(name) and @box(name) <= 2))
 
   // A review always gets a place, and no waiting fact is picked beyond the size.
-  if (@due.size == 0 or @lacks_new_work()) and waiting.size > 0 {
+  if (@due.size == 0 or @is_stalled()) and waiting.size > 0 {
     @start(waiting[0], waiting, if @held_over(listed).is_empty() { size } else { size - 1 })
   }
 
@@ -95,7 +95,7 @@ pub fn Model.answer(edit self, name: Str, verdict: Verdict) {
   if verdict is :fast and box < 5 { box += 1 }
   if verdict is :wrong { box = 1 }
   @boxes[name] = box
-  @due_in[name] = @session + [1, 1, 3, 6, 12][box - 1]
+  @rest_over_in[name] = @session + [1, 1, 3, 6, 12][box - 1]
   @last = name
   @last_was_wrong = verdict is :wrong
   @may_borrow = false

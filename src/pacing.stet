@@ -10,11 +10,11 @@ pub type Standing = waiting | low | review | resting
 pub fn standing(progress: Progress, fact: Fact) -> Standing {
   claim (result is :waiting) == not progress.has_started(fact)
   claim (result is :low) == (progress.has_started(fact) and progress.card(fact).box <= 2)
-  claim (result is :review) == (progress.card(fact).box >= 3 and progress.is_due(fact))
+  claim (result is :review) == (progress.card(fact).box >= 3 and not progress.is_resting(fact))
 
   if not progress.has_started(fact) { return :waiting }
   if progress.card(fact).box <= 2 { return :low }
-  if progress.is_due(fact) { :review } else { :resting }
+  if progress.is_resting(fact) { :resting } else { :review }
 }
 
 spec fn count_of(facts: [Fact], progress: Progress, wanted: Standing) -> Int {
@@ -43,21 +43,21 @@ spec fn is_fair(picked: [Fact], listed: [Fact], progress: Progress) -> Bool {
 }
 
 // Whether the other fact of its family has been answered, while it hasn't.
-spec fn is_behind(fact: Fact, progress: Progress) -> Bool {
+spec fn is_catching_up(fact: Fact, progress: Progress) -> Bool {
   not progress.has_started(fact)
     and progress.has_started(Fact { ..fact, left: fact.right, right: fact.left })
 }
 
-spec fn has_behind_first(line: [Fact], progress: Progress) -> Bool {
+spec fn has_catching_up_first(line: [Fact], progress: Progress) -> Bool {
   every later in 0..line.size {
     every earlier in 0..later {
-      if is_behind(line[later], progress) { is_behind(line[earlier], progress) }
+      if is_catching_up(line[later], progress) { is_catching_up(line[earlier], progress) }
     }
   }
 }
 
 spec fn first_in_line(listed: [Fact], progress: Progress) -> Fact? {
-  listed.first_where(fact => is_behind(fact, progress))
+  listed.first_where(fact => is_catching_up(fact, progress))
     else listed.first_where(fact => standing(progress, fact) is :waiting)
 }
 
@@ -70,14 +70,14 @@ spec fn starts_alone(fact: Fact, picked: [Fact], list: FactList, progress: Progr
     and not picked.has(other)
 }
 
-// No other waiting fact is picked while one that's behind its turnaround is left waiting.
+// No other waiting fact is picked while one that's catching up is left waiting.
 spec fn catches_up_first(picked: [Fact], listed: [Fact], progress: Progress) -> Bool {
   every taken in picked {
     every left_out in listed {
       if not progress.has_started(taken)
-          and is_behind(left_out, progress)
+          and is_catching_up(left_out, progress)
           and not picked.has(left_out) {
-        is_behind(taken, progress)
+        is_catching_up(taken, progress)
       }
     }
   }
@@ -93,10 +93,10 @@ spec fn free_places(listed: [Fact], progress: Progress, size: Int) -> Int {
 pub fn picks(list: FactList, progress: Progress) -> List<Fact> {
   // No fact is picked twice, off the list, or while it rests. With no size, all others are picked.
   claim result.all_distinct(fact => fact)
-  claim every fact in result { list.facts.has(fact) and progress.is_due(fact) }
+  claim every fact in result { list.facts.has(fact) and not progress.is_resting(fact) }
   claim if list.session_size is none {
     every fact in list.facts.keys() {
-      if progress.is_due(fact) { result.has(fact) }
+      if not progress.is_resting(fact) { result.has(fact) }
     }
   }
 
@@ -114,7 +114,7 @@ pub fn picks(list: FactList, progress: Progress) -> List<Fact> {
   claim if list.session_size is some(size) { keeps_to_size(result, progress, size) }
   claim if list.session_size is some(size) and result.size < size {
     every fact in list.facts.keys() {
-      if progress.is_due(fact) { result.has(fact) }
+      if not progress.is_resting(fact) { result.has(fact) }
     }
   }
 
@@ -144,7 +144,7 @@ pub fn picks(list: FactList, progress: Progress) -> List<Fact> {
   }
 
   listed = list.facts.keys()
-  size = list.session_size else return listed.filter(fact => progress.is_due(fact))
+  size = list.session_size else return listed.filter(fact => not progress.is_resting(fact))
   low = with_standing(listed, progress, :low)
   line = waiting_in_line(listed, progress)
 
@@ -211,27 +211,27 @@ fn waiting_in_line(listed: [Fact], progress: Progress) -> List<Fact> {
   }
 
   claim result.first() == first_in_line(listed, progress)
-  claim has_behind_first(result, progress)
+  claim has_catching_up_first(result, progress)
 
   waiting = with_standing(listed, progress, :waiting)
-  catching_up = waiting.filter(fact => is_catching_up(fact, progress))
-  others = waiting.filter(fact => not is_catching_up(fact, progress))
-  proof first_behind_is_waiting(listed, progress)
-  prove catching_up.first() == waiting.first_where(fact => is_behind(fact, progress))
+  catching_up = waiting.filter(fact => has_answered_turnaround(fact, progress))
+  others = waiting.filter(fact => not has_answered_turnaround(fact, progress))
+  proof first_catching_up_is_waiting(listed, progress)
+  prove catching_up.first() == waiting.first_where(fact => is_catching_up(fact, progress))
   prove if catching_up.is_empty() { others == waiting }
   catching_up + others
 }
 
-// Leaving out the facts that have started doesn't change which is the first that's behind.
-proof fn first_behind_is_waiting(listed: [Fact], progress: Progress) {
-  claim listed.first_where(fact => is_behind(fact, progress))
+// Leaving out the facts that have started doesn't change which is the first that's catching up.
+proof fn first_catching_up_is_waiting(listed: [Fact], progress: Progress) {
+  claim listed.first_where(fact => is_catching_up(fact, progress))
     == listed
       .filter(fact => standing(progress, fact) is :waiting)
-      .first_where(fact => is_behind(fact, progress))
+      .first_where(fact => is_catching_up(fact, progress))
 }
 
-// Whether the turnaround of this waiting fact has ever been answered, even if it has left the list.
-fn is_catching_up(fact: Fact, progress: Progress) -> Bool {
+// The turnaround counts even if it has left the list.
+fn has_answered_turnaround(fact: Fact, progress: Progress) -> Bool {
   fact.turnaround() is some(turnaround) and progress.has_started(turnaround)
 }
 
@@ -242,7 +242,7 @@ fn first_to_start(line: [Fact], list: FactList, progress: Progress, room: Size) 
     line.has(fact) == (list.facts.has(fact) and not progress.has_started(fact))
   }
 
-  proved require has_behind_first(line, progress)
+  proved require has_catching_up_first(line, progress)
 
   claim result.size <= room and result.all_distinct(fact => fact)
   claim every fact in result { line.has(fact) }

@@ -30,7 +30,7 @@ pub fn Progress.has_started(self, fact: Fact) -> Bool { @cards.has(fact) }
 
 pub fn Progress.card(self, fact: Fact) -> Card { @cards.get(fact) else Card {} }
 
-// How many more sessions the fact sits out. It's due when that's 0.
+// How many more sessions the fact sits out.
 pub fn Card.rest_left(self) -> Size {
   claim if @box <= 2 { result == 0 }
   claim result <= 11
@@ -38,16 +38,17 @@ pub fn Card.rest_left(self) -> Size {
   max(boxes.sessions_off(@box) - @sat_out, 0)
 }
 
-pub fn Progress.is_due(self, fact: Fact) -> Bool { @card(fact).rest_left() == 0 }
+// A fact whose rest is over can be picked, but it's only due if a session does pick it.
+pub fn Progress.is_resting(self, fact: Fact) -> Bool { @card(fact).rest_left() > 0 }
 
 // A session starts no fact, and adds one to how overdue a started fact is, if its rest was over.
 pub spec fn is_counted(fact: Fact, before: Progress, after: Progress) -> Bool {
-  is_late = before.has_started(fact) and before.is_due(fact)
+  is_late = before.has_started(fact) and not before.is_resting(fact)
   after.has_started(fact) == before.has_started(fact)
     and after.card(fact).overdue == before.card(fact).overdue + if is_late { 1 } else { 0 }
 }
 
-// Brings each resting fact one session closer to being due, and makes the others more overdue.
+// Takes one session off each rest, and makes each fact whose rest is over more overdue.
 pub fn Progress.count_session(edit self) {
   claim @previous == old @previous
   claim every fact: Fact {

@@ -3,9 +3,9 @@ import ./helpers { fact }
 test "a fact that's always right and fast comes up ever more rarely" {
   var progress = Progress.new(), asked_in = List<Int>()
   for session in 1..=40 {
-    is_due = progress.is_due(fact("7x8"))
+    is_resting = progress.is_resting(fact("7x8"))
     progress.count_session()
-    if is_due {
+    if not is_resting {
       progress.record(fact("7x8"), :fast)
       asked_in.push(session)
     }
@@ -14,11 +14,11 @@ test "a fact that's always right and fast comes up ever more rarely" {
   expect asked_in == [1, 2, 5, 11, 23, 35]
 }
 
-test "a due fact that isn't answered stays due" {
+test "a fact whose rest is over doesn't rest again until it's answered" {
   var progress = Progress.new()
   for _ in 0..2 { progress.record(fact("7x8"), :fast) }
   for _ in 0..5 { progress.count_session() }
-  expect progress.is_due(fact("7x8"))
+  expect not progress.is_resting(fact("7x8"))
 }
 
 test "a fact is overdue by the sessions since its rest ended, until it's answered" {
@@ -37,7 +37,7 @@ test "a fact is overdue by the sessions since its rest ended, until it's answere
 test "nothing is overdue in progress that was saved before that was counted" {
   saved = `{"cards":{"7 × 8":{"box":3,"sat_out":N}}}`.replace("N", each("2", "11"))
   progress = json.decode_saved<Progress>(saved)
-  expect progress.is_due(fact("7x8")) and progress.card(fact("7x8")).overdue == 0
+  expect not progress.is_resting(fact("7x8")) and progress.card(fact("7x8")).overdue == 0
 }
 
 test "progress is saved as readable JSON" {

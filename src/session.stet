@@ -4,6 +4,8 @@ import ./facts { Fact }
 import ./order { Previous, follows_family, was_just_missed }
 import ./progress { Progress, is_counted }
 
+// A fact is due from when the session takes it on until it's answered right. Those are its picks,
+// and any spacer.
 pub type Session {
   pub readonly progress: Progress,
   pub readonly due: List<Fact>,
@@ -19,7 +21,7 @@ pub fn Session.new(
 ) -> Session {
   claim result.time_limit == time_limit and result.progress.previous == (old progress).previous
 
-  // No box moves, and each resting fact is a session closer to being due.
+  // No box moves, and each resting fact is a session closer to the end of its rest.
   claim every fact: Fact {
     result.progress.card(fact).box == (old progress).card(fact).box
       and result.progress.card(fact).rest_left()

@@ -45,7 +45,7 @@ test "a miss at the very end waits for the next session, and doesn't open it" {
   expect second.play([:fast, :fast]) == facts_of("3+4 7x8")
 }
 
-test "if only the last miss is due, the unrelated fact that's due soonest goes first" {
+test "if only the last miss is due, the unrelated fact with the least rest left goes first" {
   var progress = Progress.new()
   for promoted in facts_of("8x7 8x7 5x5 5x5 5x5 5x5 3+4 3+4 3+4") {
     progress.record(promoted, :fast)
