@@ -6,16 +6,26 @@ import terminal
 import user
 import extra/prompt
 import ./drafts { Draft }
-import ./fact_list { Mistakes }
+import ./fact_list { FactList, Mistakes }
 import ./home { Home, Problem }
 import ./list_file
 
-// What has become of an edit whose save failed.
-table Fate | verdict: Str                                        | joiner: Str {
-  unused   | "your edit isn't in use"                            | "and is"
-  in_use   | "your edit is in use, but may not last a power cut" | "so it's also"
-  unknown  | "the list can't be read, so your edit may or may not be in use" | "and is"
+// What has become of an edit that couldn't be saved.
+table Fate | description: Str {
+  unused   | "your edit isn't in use"
+  in_use   | "your edit is in use, but may not last a power cut"
+  unknown  | "the list can't be read, so your edit may or may not be in use"
 }
+
+fn Fate.describe_with_draft(self, draft: Path) -> Text {
+  match self {
+    :unused | :unknown => "{@description}, and is kept in {draft}"
+    :in_use => "{@description}, so it's also kept in {draft}"
+  }
+}
+
+// Why an edit couldn't be saved, in the parent's words. Only mistakes are worth another try.
+type SaveFailure { reason: Text, fate: Fate = :unused, has_mistakes: Bool = false }
 
 // Whether the text has been saved, as the list or as a draft.
 spec fn is_kept(typed: Str) -> Bool {
@@ -68,39 +78,14 @@ pub fn run(home: Home) {
   var kept = List<Draft>()
   loop {
     text = open_editor(home, text)
-
-    // The text is saved even if a signal has canceled the edit, here and in keep_draft.
-    list = as_cleanup(() => list_file.save(home, original, text)) catch e {
-      reason = match e {
-        Mistakes(mistakes) => "the list needs mending:\n{mistakes}"
-        io.Error { reason: :changed, .. } => "the list was changed while you were editing it"
-        io.Error(error) => error.unquoted()
-        Problem(problem) => problem.message
-      }
-
-      fate = if e is io.Error(error) { fate_after(error, home, text) } else { :unused }
-      draft = keep_draft(home, text, reason, fate)
-      io.print_error("drill: {reason}")
-      if e is not Mistakes(_) or not wants_to_try_again(draft.path) {
-        fail Problem { message: "{fate.verdict}, {fate.joiner} kept in {draft.path}" }
-      }
-
+    list = save_as_list(home, original, text) catch failure {
+      draft = keep_draft(home, text, failure)
+      offer_another_try(failure, draft)
       kept.push(draft)
       continue
     }
 
-    // An editor that doesn't wait hands the text straight back.
-    if text == given {
-      Console.print("Nothing was changed.")
-      Console.print(
-        "If your editor is still open, what you type there won't be used. "
-          + "Choose one that waits, such as \"code --wait\", or edit {list_file.path_in(home)} directly."
-      )
-    } else {
-      pace = if list.session_size is some(size) { " and a session size of {size}" } else { "" }
-      Console.print("Saved {list.facts.size} facts, with a time limit of {list.time_limit}{pace}.")
-    }
-
+    if text == given { report_unchanged(home) } else { report_saved(list) }
     for draft in kept { as_cleanup(() => drafts.remove(draft)) }
     return
   }
@@ -119,29 +104,59 @@ fn open_editor(home: Home, text: Str) -> Text {
     :saved(edited) => return edited
     :no_editor => "set VISUAL or EDITOR to your editor, as in: EDITOR=nano drill edit"
     :failed(_) => "the editor failed, so nothing was changed"
-    :draft_left(draft, _) => "the editor failed, so your edit isn't in use, and is kept in {draft}"
+    :draft_left(draft, _) => "the editor failed, so {Fate.unused.describe_with_draft(draft)}"
   }
 
   fail Problem { message }
 }
 
+// The text is saved even if a signal has canceled the edit, here and in keep_draft.
+fn save_as_list(home: Home, original: Snapshot, text: Str) -> FactList {
+  as_cleanup(() => list_file.save(home, original, text)) catch e {
+    fail match e {
+      Mistakes(mistakes) => {
+        SaveFailure { reason: "the list needs mending:\n{mistakes}", has_mistakes: true }
+      }
+      io.Error(error) => SaveFailure { reason: explain(error), fate: fate_after(error, home, text) }
+      Problem(problem) => SaveFailure { reason: problem.message }
+    }
+  }
+}
+
+fn explain(error: io.Error) -> Text {
+  if error.reason is :changed { return "the list was changed while you were editing it" }
+  error.unquoted()
+}
+
 // A save can fail after it has replaced the list, so the list itself is asked.
 fn fate_after(error: io.Error, home: Home, text: Str) -> Fate {
   list = as_cleanup(() => list_file.snapshot(home)) catch _ {
-    // Any other failure came before the list was replaced.
-    return if error.reason is :other { :unknown } else { :unused }
+    return if may_have_replaced_list(error) { :unknown } else { :unused }
   }
 
   if (list.bytes else fact_list.starter.bytes) == text.bytes { :in_use } else { :unused }
 }
 
+// A save renames a new file over the list, and then syncs the folder. Whatever stops that sync is
+// reported as `:other`, after which a change may be visible (see system.FsError). So a named reason
+// such as `:full` or `:denied` means that the save stopped before the rename.
+fn may_have_replaced_list(error: io.Error) -> Bool { error.reason is :other }
+
 // Even if there's no draft, the parent is told why the save failed, and if the list may have
 // changed.
-fn keep_draft(home: Home, text: Str, reason: Str, fate: Fate) -> Draft {
+fn keep_draft(home: Home, text: Str, failure: SaveFailure) -> Draft {
   as_cleanup(() => drafts.save(home, text)) catch e {
-    warning = if fate is :unused { "" } else { "\ndrill: {fate.verdict}" }
-    trouble = "{reason}{warning}\ndrill: a draft couldn't be kept ({e.unquoted()})"
+    warning = if failure.fate is :unused { "" } else { "\ndrill: {failure.fate.description}" }
+    trouble = "{failure.reason}{warning}\ndrill: a draft couldn't be kept ({e.unquoted()})"
     fail Problem { message: "{trouble}, so here is your edit:\n{text}" }
+  }
+}
+
+// Says what went wrong, and ends the edit unless the parent goes back to mend their mistakes.
+fn offer_another_try(failure: SaveFailure, draft: Draft) {
+  io.print_error("drill: {failure.reason}")
+  if not (failure.has_mistakes and wants_to_try_again(draft.path)) {
+    fail Problem { message: failure.fate.describe_with_draft(draft.path) }
   }
 }
 
@@ -152,4 +167,18 @@ fn wants_to_try_again(draft: Path) -> Bool {
   }) catch _ {
     false
   }
+}
+
+// An editor that doesn't wait hands the text straight back.
+fn report_unchanged(home: Home) {
+  Console.print("Nothing was changed.")
+  Console.print(
+    "If your editor is still open, what you type there won't be used. "
+      + "Choose one that waits, such as \"code --wait\", or edit {list_file.path_in(home)} directly."
+  )
+}
+
+fn report_saved(list: FactList) {
+  pace = if list.session_size is some(size) { " and a session size of {size}" } else { "" }
+  Console.print("Saved {list.facts.size} facts, with a time limit of {list.time_limit}{pace}.")
 }

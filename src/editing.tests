@@ -168,7 +168,8 @@ test "a missing or failing editor changes nothing" with scenarios {
     }
 
     run = run_command("EXIT=1 ADD=2+3 --dir kid edit")
-    draft = run.stderr.trim().cut_text("is kept in ").1 else panic("{run.stderr}")
+    told = "drill: the editor failed, so your edit isn't in use, and is kept in "
+    draft = run.stderr.trim().strip_prefix(told) else panic("{run.stderr}")
     expect run.exit_code == 1 and read_file(draft) == old_list + "2+3"
     expect read_file("kid/facts.txt") == old_list
   })
