@@ -89,7 +89,7 @@ spec fn free_places(listed: [Fact], progress: Progress, size: Int) -> Int {
   size - count_of(listed, progress, :low) - if has_review { 1 } else { 0 }
 }
 
-// Returns the facts that are due in the next session.
+// Returns the facts that are due in the next session, by the four steps that README.md gives.
 pub fn picks(list: FactList, progress: Progress) -> List<Fact> {
   // No fact is picked twice, off the list, or while it rests. With no size, all others are picked.
   claim result.all_distinct(fact => fact)
@@ -134,7 +134,7 @@ pub fn picks(list: FactList, progress: Progress) -> List<Fact> {
       and (list.session_size == 2 or not starts_alone(first, result, list, progress))
   }
 
-  // Nor can they after two sessions without new work, whatever is in the low boxes.
+  // Nor can they once new work has stalled, whatever is in the low boxes.
   claim if progress.sessions_without_new >= 2
       and list.session_size is some(size)
       and first_in_line(list.facts.keys(), progress) is some(first) {
@@ -145,33 +145,40 @@ pub fn picks(list: FactList, progress: Progress) -> List<Fact> {
 
   listed = list.facts.keys()
   size = list.session_size else return listed.filter(fact => not progress.is_resting(fact))
+
+  // 1. Every fact in box 1 or 2, even beyond the size.
   low = with_standing(listed, progress, :low)
+
+  // 2. If there's none, or if new work has stalled, places are reserved for the first waiting fact.
   line = waiting_in_line(listed, progress)
+  needs_new_work = low.is_empty() or is_stalled(progress)
+  reserved = if needs_new_work { places_for_first(line, list, progress) } else { 0 }
 
-  // If the low boxes are empty or new work has stalled, places are kept for the first waiting fact
-  // and its turnaround, so that reviews can't block them.
-  is_stalled = progress.sessions_without_new >= 2
-  kept = if (low.is_empty() or is_stalled) and line.first() is some(first) {
-    if waiting_turnaround(first, list, progress) is none { 1 } else { 2 }
-  } else {
-    0
-  }
+  // 3. As many reviews as fit, but always one if there's any, even in a reserved place.
+  reviews = first_reviews(listed, progress, max(size - low.size - reserved, 1))
 
-  reviews = first_reviews(listed, progress, max(size - low.size - kept, 1))
+  // 4. The waiting facts in line take the reserved places, and any room that's left.
   starting = first_to_start(line, list, progress, max(size - low.size - reviews.size, 0))
-  prove every fact in starting { line.has(fact) }
-  prove starting.all_distinct(fact => fact)
-  prove (low + reviews).all_distinct(fact => fact)
-  prove count_of(low, progress, :review) == 0 and count_of(low, progress, :waiting) == 0
-  prove count_of(reviews, progress, :waiting) == 0
-  prove count_of(starting, progress, :review) == 0
-  prove low.size == count_of(listed, progress, :low)
-  prove (reviews.size > 0) == listed.any(fact => standing(progress, fact) is :review)
+
+  // Only the last claim, on stalled work, needs this proof. It shows that the first waiting fact
+  // and its turnaround get the reserved places just so far as those are free.
   spec free = free_places(listed, progress, size)
-  prove size - low.size - reviews.size <= free
-  prove size - low.size - reviews.size >= min(kept, free)
-  prove if kept >= 1 and free >= 1 { starting.size > 0 and starting[0] == line[0] }
+  prove min(reserved, free) <= size - low.size - reviews.size <= free
+  prove if reserved >= 1 and free >= 1 { starting.size > 0 and starting[0] == line[0] }
   low + reviews + starting
+}
+
+// New work has stalled after this many sessions in a row with no fact's first answer.
+const sessions_until_stalled = 2
+
+fn is_stalled(progress: Progress) -> Bool {
+  progress.sessions_without_new >= sessions_until_stalled
+}
+
+// How many places the first fact in line needs, along with its turnaround.
+fn places_for_first(line: [Fact], list: FactList, progress: Progress) -> Size {
+  first = line.first() else return 0
+  if waiting_turnaround(first, list, progress) is none { 1 } else { 2 }
 }
 
 pub fn with_standing(listed: [Fact], progress: Progress, wanted: Standing) -> List<Fact> {
