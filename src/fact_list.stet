@@ -39,52 +39,71 @@ pub const starter = """
 
   """
 
+// A line such as "time limit: 6 seconds", which a list may have just once.
+type SettingLine<T: Plain> {
+  name: Str,
+  rule: Str,  // what its value has to be, in the parent's words
+  found: Found<T> = :no_line,
+}
+
+type Found<T> = no_line | bad_value | value(T)
+
+// Returns what follows the setting's name and a colon, or none for any other line.
+fn SettingLine.text_in(self, line: Str) -> Str? {
+  (name, text) = line.cut(':')
+  if unicode.trim(name).equals_no_case_ascii(@name) { text } else { none }
+}
+
+// Takes the value on a line, which is none if it couldn't be read.
+fn SettingLine.set(edit self, parsed: T?, line_number: Int, edit messages: List<Text>) {
+  if @found is not :no_line {
+    messages.push("line {line_number}: the {@name} is given twice")
+  } else if parsed is some(value) {
+    @found = :value(value)
+  } else {
+    @found = :bad_value
+    messages.push("line {line_number}: the {@name} has to be {@rule}")
+  }
+}
+
+fn SettingLine.value(self) -> T? {
+  if @found is :value(value) { value } else { none }
+}
+
 pub fn parse(text: Str) -> FactList {
   // A session needs a second fact to ask after a miss, and an answer needs some time.
   claim if succeeds { result.facts.size >= 2 and result.time_limit > 0s }
 
-  var listed = Set<Fact>(), time_limit: Duration? = none, has_limit_line = false
-  var session_size: SessionSize? = none, has_size_line = false
-  var messages = List<Text>()
+  // A list is never refused without a reason.
+  claim if fails Mistakes { messages } { not messages.is_empty() }
+
+  var limit = SettingLine<Duration> {
+    name: "time limit",
+    rule: "a number of seconds above 0, such as 2.5",
+  }
+
+  var size = SettingLine<SessionSize> {
+    name: "session size",
+    rule: "a whole number from 2 to 1000",
+  }
+
+  var listed = Set<Fact>(), messages = List<Text>()
 
   // Some editors begin a file with a byte-order mark.
   for index, line in text.trim_prefix("\u{feff}").lines() {
-    place = "line {index + 1}"
-    content = line.cut('#').0
-    if setting_value(content, "time limit") is some(value) {
-      time_limit = parse_seconds(value)
-      if has_limit_line {
-        messages.push("{place}: the time limit is given twice")
-      } else if time_limit is none {
-        messages.push("{place}: the time limit has to be a number of seconds above 0, such as 2.5")
-      }
+    invariant if limit.found is :bad_value { not messages.is_empty() }
 
-      has_limit_line = true
-      continue
-    }
-
-    if setting_value(content, "session size") is some(value) {
-      session_size = parse_session_size(value)
-      if has_size_line {
-        messages.push("{place}: the session size is given twice")
-      } else if session_size is none {
-        messages.push("{place}: the session size has to be a whole number from 2 to 1000")
-      }
-
-      has_size_line = true
-      continue
-    }
-
-    for piece in content.split(',') {
-      entry = unicode.trim(piece)
-      if entry.is_empty() { continue }
-      if add_entry(edit listed, entry) is some(mistake) {
-        messages.push("{place}: \"{entry}\" {mistake}")
-      }
+    (line_number, content) = (index + 1, line.cut('#').0)
+    if limit.text_in(content) is some(value) {
+      limit.set(parse_seconds(value), line_number, edit messages)
+    } else if size.text_in(content) is some(value) {
+      size.set(parse_session_size(value), line_number, edit messages)
+    } else {
+      add_entries(edit listed, content, line_number, edit messages)
     }
   }
 
-  if not has_limit_line {
+  if limit.found is :no_line {
     messages.push("a line such as \"time limit: 6 seconds\" is missing")
   }
 
@@ -92,11 +111,21 @@ pub fn parse(text: Str) -> FactList {
     messages.push("two facts or more are needed, so that a missed one isn't asked twice in a row")
   }
 
-  if not messages.is_empty() { fail Mistakes { messages } }
-  FactList {
-    time_limit: time_limit else panic("a bad limit is a mistake"),
-    session_size,
-    facts: listed,
+  if messages.is_empty() and limit.value() is some(time_limit) {
+    return FactList { time_limit, session_size: size.value(), facts: listed }
+  }
+
+  fail Mistakes { messages }
+}
+
+// Lists the facts of a line's entries, and adds a message for each entry that's wrong.
+fn add_entries(edit listed: Set<Fact>, line: Str, line_number: Int, edit messages: List<Text>) {
+  for piece in line.split(',') {
+    entry = unicode.trim(piece)
+    if entry.is_empty() { continue }
+    if add_entry(edit listed, entry) is some(mistake) {
+      messages.push("line {line_number}: \"{entry}\" {mistake}")
+    }
   }
 }
 
@@ -112,12 +141,6 @@ fn add_entry(edit listed: Set<Fact>, entry: Str) -> Text? {
 
   given.add_to(edit listed)
   none
-}
-
-// Returns what follows the setting's name and a colon, or none for any other line.
-fn setting_value(line: Str, setting: Str) -> Str? {
-  (name, value) = line.cut(':')
-  if unicode.trim(name).equals_no_case_ascii(setting) { value } else { none }
 }
 
 // A Duration counts microseconds.

@@ -57,14 +57,21 @@ const spellings: List<(Text, Operation)> = [
   ("*", :times),
 ]
 
-// Reads a fact such as "7 x 8" or "3+4".
-pub fn parse(text: Str) -> Fact? {
+// Returns the operation, and the text on each side of its sign. It's inline because it runs for
+// every entry of the list and every saved card.
+inline fn split_at_sign(text: Str) -> (Str, Operation, Str)? {
   for (sign, operation) in spellings {
     (left, some(right)) = text.cut_text(sign) else continue
-    return Fact { left: try parse_operand(left), operation, right: try parse_operand(right) }
+    return (left, operation, right)
   }
 
   none
+}
+
+// Reads a fact such as "7 x 8" or "3+4".
+pub fn parse(text: Str) -> Fact? {
+  (left, operation, right) = try split_at_sign(text)
+  Fact { left: try parse_operand(left), operation, right: try parse_operand(right) }
 }
 
 fn parse_operand(text: Str) -> Operand? { Operand.of(try unicode.trim(text).parse_digits(10)) }
@@ -77,12 +84,8 @@ pub data Table { left: Range, operation: Operation, right: Range }
 
 // Reads an entry such as "2..3 x 5..6", "7 x 1..10" or "3+4".
 pub fn parse_table(text: Str) -> Table? {
-  for (sign, operation) in spellings {
-    (left, some(right)) = text.cut_text(sign) else continue
-    return Table { left: try parse_range(left), operation, right: try parse_range(right) }
-  }
-
-  none
+  (left, operation, right) = try split_at_sign(text)
+  Table { left: try parse_range(left), operation, right: try parse_range(right) }
 }
 
 fn parse_range(text: Str) -> Range? {
