@@ -167,4 +167,4 @@ These are checked by tests, which try many cases but not all. In some, a simulat
 - **The editor.** It runs, and opens on the current list. An edit is refused if the list changed meanwhile, and is kept in a file through Ctrl-C or a closed window. The parent is told where a draft is, and whether an edit whose save failed is in use.
 - **Folders and links.** The right folder is chosen. One that's missing or can't be edited in is refused, and so is a link that leads out of it. The advice for a new child runs in a shell.
 
-Each module in src/ has its tests beside it, and those of the whole program share the helpers in src/scenes.tests. The scripts in test/ run the built program. The spec functions and src/model.tests say the rules a second way on purpose, so keep them separate from the code that they check.
+A module's tests are beside it in src/, and those that run the whole program share the helpers in src/scenes.tests. The scripts in test/ run the built program. The spec functions and src/model.tests say the rules a second way on purpose, so keep them separate from the code that they check.
